@@ -1,0 +1,80 @@
+// A blow, and the shock that spreads from it through the shelves and their uprights.
+import ./sets { SetId, Shelf }
+import ./settings { Percent }
+
+pub const least_force = 20
+pub const hardest_tap = 24
+pub const hardest_thump = 70
+pub const most_force = 100
+
+// A shock starts with this much strength for each unit of its blow's force.
+pub const strength_per_force = 1000
+
+// How far from the middle of a cabinet's top the fist can land.
+pub const widest_offset = 120
+
+// How much wood a shock crosses in a tick, which is a sixtieth of a second.
+pub const speed = 22
+
+pub type Force = Int where least_force <= it <= most_force
+pub type Strength = Int where 0 <= it <= most_force * strength_per_force
+pub type Offset = Int where -widest_offset <= it <= widest_offset
+pub type Along = Int where 0 <= it <= sets.shelf_length
+type Loss = Int where 20 <= it <= 80
+
+pub type Heft = tap | thump | wallop
+
+pub fn heft_of(force: Force) -> Heft {
+  if force <= hardest_tap { :tap } else if force <= hardest_thump { :thump } else { :wallop }
+}
+
+pub data Blow { set: SetId, offset: Offset = 0, force: Force }
+
+// A place in the wood.
+pub data Spot { shelf: Shelf, along: Along }
+
+pub fn Blow.spot(self) -> Spot {
+  Spot { shelf: sets.shelf_of(@set), along: sets.middle_of(@set) + @offset }
+}
+
+// The length of the shortest way through the wood. Between shelves, it goes by an upright.
+pub fn wood_between(a: Spot, b: Spot) -> Size {
+  if a.shelf == b.shelf { return (a.along - b.along).abs() }
+  by_left = a.along + b.along
+  by_right = 2 * sets.shelf_length - by_left
+  min(by_left, by_right) + (a.shelf - b.shelf).abs() * sets.shelf_spacing
+}
+
+// `loss` is the strength that each unit of wood soaks up, and `front` is how far the shock has run.
+// `seed` decides which scraps of a picture it shakes free.
+pub type Shock {
+  pub readonly blow: Blow,
+  pub readonly seed: u32,
+  pub readonly front: Size = 0,
+  loss: Loss,
+}
+
+pub fn Shock.new(blow: Blow, springiness: Percent, seed: u32) -> Shock {
+  Shock { blow, seed, loss: 80 - springiness * 3 / 5 }
+}
+
+pub fn Shock.strength_after(self, distance: Size) -> Strength {
+  claim result <= @blow.force * strength_per_force
+
+  max(@blow.force * strength_per_force - distance * @loss, 0)
+}
+
+// What a spot feels in this tick, which is nothing unless the front is passing it.
+pub fn Shock.felt_at(self, spot: Spot) -> Strength {
+  distance = wood_between(@blow.spot(), spot)
+  if @front <= distance < @front + speed { @strength_after(distance) } else { 0 }
+}
+
+pub fn Shock.spread(edit self) { @front += speed }
+
+pub fn Shock.is_spent(self) -> Bool { @strength_after(@front) == 0 }
+
+pub proof fn weakens_with_distance(shock: Shock, near: Size, far: Size) {
+  require near < far
+  claim shock.strength_after(far) < shock.strength_after(near) or shock.strength_after(far) == 0
+}
