@@ -43,6 +43,11 @@ pub fn Leap.at(self) -> Point {
   )
 }
 
+// The leap one tick later, or none if it's at the top.
+pub fn Leap.next(self) -> Leap? {
+  if @ticks_left == 0 { none } else { Leap { ..self, ticks_left: @ticks_left - 1 } }
+}
+
 // The fall that follows, which keeps some of the leap's sideways speed.
 pub fn Leap.fall(self) -> Fall {
   Fall { at: @to, drift: ((@to.x - @from.x) / (2 * @ticks)).clamp(-top_speed, top_speed) }

@@ -1,0 +1,42 @@
+// What one column of one screen feels as a shock passes under it.
+import ./dice { Dice }
+import ./motion { Pull }
+import ./screen { Column, Point }
+import ./sets { SetId }
+import ./shock { Shock, Spot, Strength }
+
+type FromFist = Int where -sets.shelf_length <= it <= sets.shelf_length
+
+// A jolt is direct in the set that was struck. `from_fist` is negative to the left of the blow.
+pub data Jolt { strength: Strength, is_direct: Bool, from_fist: FromFist = 0, seed: u32 = 0 }
+
+pub fn spot_under(set: SetId, column: Column) -> Spot {
+  Spot {
+    shelf: sets.shelf_of(set),
+    along: sets.middle_of(set) + (column - screen.columns / 2) * 7 / 2,
+  }
+}
+
+pub fn jolt_at(shock: Shock, set: SetId, column: Column) -> Jolt? {
+  spot = spot_under(set, column)
+  strength = shock.felt_at(spot)
+  if strength == 0 { return none }
+  Jolt {
+    strength,
+    is_direct: set == shock.blow.set,
+    from_fist: spot.along - shock.blow.spot().along,
+    seed: shock.seed,
+  }
+}
+
+// How hard loose grains are flung upward, which is hardest right under the fist.
+pub fn Jolt.kick(self) -> Size {
+  if @is_direct { @strength * max(135 - @from_fist.abs() / 3, 50) / 100 } else { @strength / 3 }
+}
+
+// The top of a leap that has no aim at all. It scatters, and leans away from the blow.
+pub fn Jolt.blind_peak(self, from: Point, pull: Pull, edit dice: Dice) -> Point {
+  climb = min(@kick() * 2 / pull, screen.height * 5 / 4) * dice.between(5, 100) / 100
+  lean = dice.between(-60, 60) + @from_fist.clamp(-60, 60) / 4
+  screen.rebound(from.x + climb * lean / 100, from.y + climb)
+}
