@@ -3,7 +3,7 @@ import ./dice { Dice }
 import ./dunes { Dunes }
 import ./home { Home }
 import ./jolt { Jolt }
-import ./motion { Fall, Leap, Pull, pull_of }
+import ./motion { Fall, Leap, Pull, Swirl, pull_of }
 import ./screen { Column, Point }
 import ./sets { SetId }
 import ./settings { Percent, Settings }
@@ -17,9 +17,19 @@ pub const glint_ticks = 30
 type Aim = Int where 0 <= it <= perfect_aim
 type Glint = Int where 0 <= it <= glint_ticks
 
-pub type State = held(glint: Glint) | heaped(Point) | leaping(Leap) | falling(Fall)
+// A shaken grain is leaping away from its home, and can't catch until it starts to fall. A crossing
+// one is out in the shop, on a leap that began in the set `from`.
+pub type State =
+  | held(glint: Glint)
+  | heaped(Point)
+  | leaping(Leap)
+  | shaken(Leap)
+  | crossing(from: SetId, leap: Leap)
+  | swirling(Swirl)
+  | falling(Fall)
 
-// `set` is the set that it's in now. Other modules can't write any of these fields.
+// `set` is the set that it's in now, or is crossing to. Other modules can't write any of these
+// fields.
 pub type Grain {
   pub readonly home: Home,
   pub readonly color: u32,
@@ -39,13 +49,16 @@ pub fn Grain.heaped(home: Home, color: u32, at: Point) -> Grain {
 
 pub fn Grain.is_held(self) -> Bool { @state is :held(_) }
 
+pub fn Grain.is_stray(self) -> Bool { @set != @home.set }
+
 pub fn Grain.is_moving(self) -> Bool { @state is not :held(_) | :heaped(_) }
 
 pub fn Grain.at(self) -> Point {
   match @state {
     :held(_) => @home.point()
     :heaped(at) => at
-    :leaping(leap) => leap.at()
+    :leaping(leap) | :shaken(leap) | :crossing(_, leap) => leap.at()
+    :swirling(swirl) => swirl.at
     :falling(fall) => fall.at
   }
 }
@@ -66,22 +79,65 @@ pub fn reach_of(cling: Percent) -> Int { motion.top_speed / 2 + cling * cling / 
 
 pub fn Grain.feel(edit self, jolt: Jolt, settings: Settings) {
   claim @home == old @home and @color == old @color
+  claim sets.hops_between(old @set, @set) <= 1
 
   var dice = Dice.new(jolt.seed, @home.owner())
-  if @state is :heaped(at) { @leap(at, jolt, pull_of(settings.gravity), edit dice) }
+  var scrap_dice = Dice.new(~jolt.seed, @home.scrap())
+  toughness = scrap_dice.between(0, 90) + dice.between(0, 10)
+  pull = pull_of(settings.gravity)
+  if jolt.throws(toughness) {
+    @throw(jolt.heading(), edit scrap_dice)
+  } else if @is_held() {
+    if jolt.loosens(toughness, settings.cling) { @let_go(pull, edit scrap_dice, edit dice) }
+  } else if @is_stray() and @is_ready_to_hop(jolt, edit scrap_dice) {
+    @hop_homeward(edit dice)
+  } else {
+    @leap(jolt, pull, edit dice)
+  }
+}
+
+// A scrap keeps its shape on the way, so it can be recognized when it arrives.
+fn Grain.throw(edit self, side: sets.Side, edit scrap_dice: Dice) {
+  to = scatter(@home.point(), 8, edit scrap_dice)
+  @cross(sets.next_on(side, @set), to, scrap_dice.between(45, 80))
+}
+
+fn Grain.let_go(edit self, pull: Pull, edit scrap_dice: Dice, edit dice: Dice) {
+  to = scatter(scatter(@home.point(), 4, edit scrap_dice), 2, edit dice)
+  @state = :shaken(Leap.new(@home.point(), to, pull))
+}
+
+fn Grain.is_ready_to_hop(self, jolt: Jolt, edit scrap_dice: Dice) -> Bool {
+  if jolt.is_direct { @aim == perfect_aim or scrap_dice.chance(60) } else { scrap_dice.chance(12) }
+}
+
+fn Grain.hop_homeward(edit self, edit dice: Dice) {
+  to = scatter(@home.point(), 4, edit dice)
+  @cross(sets.next_toward(@set, @home.set), to, dice.between(34, 60))
+}
+
+fn Grain.cross(edit self, set: SetId, to: Point, ticks: Int) {
+  @state = :crossing(@set, Leap.lasting(ticks, @at(), to))
+  @set = set
+}
+
+// A point that's up to some cells to either side of another, and up to as many above it.
+fn scatter(at: Point, cells: Size, edit dice: Dice) -> Point {
+  span = cells * screen.cell
+  screen.rebound(at.x + dice.between(-span, span), at.y + dice.between(0, span))
 }
 
 // A leap that's high enough to reach home does the most for a grain's aim, so pictures tend to rise
 // from the bottom up.
-fn Grain.leap(edit self, from: Point, jolt: Jolt, pull: Pull, edit dice: Dice) {
-  var peak = jolt.blind_peak(from, pull, edit dice)
+fn Grain.leap(edit self, jolt: Jolt, pull: Pull, edit dice: Dice) {
+  var peak = jolt.blind_peak(@at(), pull, edit dice)
   if jolt.is_direct {
     gain = jolt.kick() / (if peak.y >= @home.point().y { 7000 } else { 15_000 })
     @aim = min(@aim + 1 + dice.between(gain / 2, gain + 1), perfect_aim)
     peak = steer(peak, @home.point(), @aim)
   }
 
-  @state = :leaping(Leap.new(from, peak, pull))
+  @state = :leaping(Leap.new(@at(), peak, pull))
 }
 
 fn steer(peak: Point, home: Point, aim: Aim) -> Point {
@@ -105,28 +161,53 @@ pub fn Grain.advance(edit self, settings: Settings, edit dunes: Dunes) {
     :held(glint) => if glint > 0 { @state = :held(glint - 1) }
     :heaped(_) => return
     :leaping(leap) => @rise(leap, settings)
+    :shaken(leap) => @state = if leap.next() is some(next) {
+      :shaken(next)
+    } else {
+      :falling(leap.fall())
+    }
+    :crossing(from, leap) => @fly(from, leap)
+    :swirling(swirl) => @whirl(swirl)
     :falling(fall) => @drop(fall, settings, edit dunes)
   }
 }
 
 fn Grain.catches_at(self, at: Point, cling: Percent) -> Bool {
-  @set == @home.set and at.is_within(reach_of(cling), @home.point())
+  not @is_stray() and at.is_within(reach_of(cling), @home.point())
+}
+
+fn Grain.take_hold(edit self) {
+  proved require not @is_stray()
+
+  (@state, @aim) = (:held(glint_ticks), 0)
 }
 
 fn Grain.rise(edit self, leap: Leap, settings: Settings) {
-  @state = if @catches_at(leap.at(), settings.cling) {
-    :held(glint_ticks)
-  } else if leap.next() is some(next) {
-    :leaping(next)
+  if @catches_at(leap.at(), settings.cling) { return @take_hold() }
+  @state = if leap.next() is some(next) { :leaping(next) } else { :falling(leap.fall()) }
+}
+
+fn Grain.fly(edit self, from: SetId, leap: Leap) {
+  @state = if leap.next() is some(next) {
+    :crossing(from, next)
+  } else if @is_stray() {
+    :swirling(Swirl { at: leap.to, ticks_left: leap.ticks * 3 + @home.owner() * 7 % 41 })
   } else {
-    :falling(leap.fall())
+    :falling(Fall { at: leap.to })
+  }
+}
+
+fn Grain.whirl(edit self, swirl: Swirl) {
+  @state = if swirl.ticks_left > 0 {
+    :swirling(swirl.next(is_clockwise: @home.set < @set))
+  } else {
+    :falling(Fall { at: swirl.at })
   }
 }
 
 fn Grain.drop(edit self, fall: Fall, settings: Settings, edit dunes: Dunes) {
-  @state = if @catches_at(fall.at, settings.cling) {
-    :held(glint_ticks)
-  } else if fall.at.y <= dunes.surface(@set, fall.at.column()) {
+  if @catches_at(fall.at, settings.cling) { return @take_hold() }
+  @state = if fall.at.y <= dunes.surface(@set, fall.at.column()) {
     :heaped(dunes.add(@set, fall.at.column()))
   } else {
     :falling(fall.next(pull_of(settings.gravity)))

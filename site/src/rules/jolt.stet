@@ -2,8 +2,15 @@
 import ./dice { Dice }
 import ./motion { Pull }
 import ./screen { Column, Point }
-import ./sets { SetId }
+import ./sets { SetId, Side }
+import ./settings { Percent }
 import ./shock { Shock, Spot, Strength }
+
+// No held grain lets go for a jolt as weak as this, however the sliders are set.
+pub const tap_strength = shock.hardest_tap * shock.strength_per_force
+
+// It takes more than this to throw a grain out of its set.
+pub const thump_strength = shock.hardest_thump * shock.strength_per_force
 
 type FromFist = Int where -sets.shelf_length <= it <= sets.shelf_length
 
@@ -27,6 +34,19 @@ pub fn jolt_at(shock: Shock, set: SetId, column: Column) -> Jolt? {
     from_fist: spot.along - shock.blow.spot().along,
     seed: shock.seed,
   }
+}
+
+// Whether a held grain lets go. The repairman's hand steadies the set that he strikes.
+pub fn Jolt.loosens(self, toughness: Percent, cling: Percent) -> Bool {
+  not @is_direct and @strength > tap_strength + toughness * (100 + cling * 8)
+}
+
+pub fn Jolt.throws(self, toughness: Percent) -> Bool {
+  @strength > thump_strength + toughness * 650
+}
+
+pub fn Jolt.heading(self) -> Side {
+  if @from_fist < 0 { :left } else { :right }
 }
 
 // How hard loose grains are flung upward, which is hardest right under the fist.

@@ -3,8 +3,9 @@ import ./screen
 import ./sets
 import ./wall { Wall }
 
-// These count the grains that are in a set now, wherever their homes are.
-pub data Tally { held: Int = 0, heaped: Int = 0, moving: Int = 0 }
+// These count the grains that are in a set now, wherever their homes are. A stray is also
+// counted as heaped or as moving.
+pub data Tally { held: Int = 0, heaped: Int = 0, moving: Int = 0, strays: Int = 0 }
 
 pub fn Tally.is_whole(self) -> Bool { @held == screen.cell_count }
 
@@ -14,6 +15,7 @@ pub fn tally_sets(wall: Wall) -> List<Tally> {
   var tallies = List.filled(sets.count, Tally {})
   for grain in wall.grains {
     edit tally = tallies[grain.set]
+    if grain.is_stray() { tally.strays += 1 }
     match grain.state {
       :held(_) => tally.held += 1
       :heaped(_) => tally.heaped += 1

@@ -34,3 +34,67 @@ test "light gravity and a tight cling each help a picture up" {
   expect percent_raised(2, 40, Settings { cling: 0 }) < usual
   expect percent_raised(2, 40, Settings { cling: 100 }) > usual
 }
+
+fn whole_wall_after(blow: Blow, settings: Settings = Settings {}) -> Wall {
+  var wall = numbered_wall(_ => true)
+  wall.strike_and_settle(blow, settings)
+  wall
+}
+
+test "a thump spares its own picture, and shakes near ones more than far ones" {
+  wall = whole_wall_after(Blow { set: 4, force: 70 })
+  expect wall.percent_held(4) == 100
+  expect 30 < wall.percent_held(5) < wall.percent_held(6) < wall.percent_held(7)
+  expect not wall.grains.any(grain => grain.is_stray())
+}
+
+test "stiff shelves and a tight cling each protect the neighbors" {
+  thump = Blow { set: 4, force: 60 }
+  usual = whole_wall_after(thump).percent_held(5)
+  expect whole_wall_after(thump, Settings { springiness: 0 }).percent_held(5) > usual
+  expect whole_wall_after(thump, Settings { springiness: 100 }).percent_held(5) < usual
+  expect whole_wall_after(thump, Settings { cling: 100 }).percent_held(5) > usual
+  expect whole_wall_after(thump, Settings { cling: 0 }).percent_held(5) < usual
+}
+
+test "a wallop throws grains into the next set, away from the fist" {
+  wall = whole_wall_after(Blow { set: 5, offset: -120, force: 100 })
+  thrown = wall.grains.filter(grain => grain.home.set == 5 and grain.is_stray())
+  expect thrown.size > 500 and thrown.all(grain => grain.set == 6)
+}
+
+test "a tap sends most of a set's strays home" {
+  var wall = whole_wall_after(Blow { set: 5, offset: -120, force: 100 })
+  before = tally_sets(wall)[6].strays
+  wall.strike_and_settle(Blow { set: 6, force: 20 })
+  expect 0 < tally_sets(wall)[6].strays < before * 2 / 3
+}
+
+fn Wall.suffer_a_beating(edit self, settings: Settings) {
+  var dice = Dice.new(7, 0)
+  for _ in 0..40 {
+    blow = Blow {
+      set: dice.between(0, 11),
+      offset: dice.between(-120, 120),
+      force: dice.between(50, 100),
+    }
+
+    @strike(blow, settings.springiness)
+    for _ in 0..dice.between(0, 25) { @tick(settings) }
+  }
+
+  @settle(settings)
+}
+
+test "after many overlapping blows, each dune is as deep as the grains that lie in it" {
+  var wall = numbered_wall(home => home.row < 20)
+  wall.suffer_a_beating(Settings {})
+  var counts = List.filled(dunes.column_count, 0)
+  for grain in wall.grains {
+    if grain.state is :heaped(at) { counts[dunes.index_of(grain.set, at.column())] += 1 }
+  }
+
+  for index, count in counts {
+    expect wall.dunes.depth(index / screen.columns, index % screen.columns) == count
+  }
+}
