@@ -2,8 +2,9 @@
 import ./dice { Dice }
 import ./dunes { Dunes }
 import ./home { Home }
-import ./jolt { Jolt }
+import ./jolt { Jolt, tap_strength, thump_strength }
 import ./motion { Fall, Leap, Pull, Swirl, pull_of }
+import ./progress { has_gained, is_no_worse, is_settling }
 import ./screen { Column, Point }
 import ./sets { SetId }
 import ./settings { Percent, Settings }
@@ -78,8 +79,18 @@ pub fn reach_of(cling: Percent) -> Int { motion.top_speed / 2 + cling * cling / 
 // ## Jolts
 
 pub fn Grain.feel(edit self, jolt: Jolt, settings: Settings) {
+  proved require not @is_moving()
   claim @home == old @home and @color == old @color
   claim sets.hops_between(old @set, @set) <= 1
+  claim if jolt.strength <= tap_strength { is_no_worse(old self, self) }
+  claim if jolt.strength <= thump_strength and jolt.is_direct and not old @is_held() {
+    has_gained(old self, self)
+  }
+
+  // Only a wallop can take a grain farther from its own set.
+  claim if jolt.strength <= thump_strength {
+    sets.hops_between(@set, @home.set) <= sets.hops_between(old @set, @home.set)
+  }
 
   var dice = Dice.new(jolt.seed, @home.owner())
   var scrap_dice = Dice.new(~jolt.seed, @home.scrap())
@@ -156,6 +167,14 @@ fn steer(peak: Point, home: Point, aim: Aim) -> Point {
 
 pub fn Grain.advance(edit self, settings: Settings, edit dunes: Dunes) {
   claim @home == old @home and @color == old @color and @set == old @set
+  claim is_no_worse(old self, self) and is_settling(old self, self)
+  claim if old @state is :heaped(_) { self == old self }
+
+  // A grain that's leaping or falling catches just when it's near its home, and no other does.
+  spec was = old self
+  spec is_near =
+    was.set == was.home.set and was.at().is_within(reach_of(settings.cling), was.home.point())
+  claim @is_held() == (was.is_held() or (was.state is :leaping(_) | :falling(_) and is_near))
 
   match @state {
     :held(glint) => if glint > 0 { @state = :held(glint - 1) }

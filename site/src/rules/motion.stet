@@ -5,8 +5,8 @@ import ./settings { Percent }
 // No grain falls so far in a tick that it could skip past its home.
 pub const top_speed = 2 * screen.cell
 
-const longest_leap = 120
-const longest_swirl = 400
+pub const longest_leap = 120
+pub const longest_swirl = 400
 
 // The speed that a falling grain gains in each tick.
 pub type Pull = Int where 1 <= it <= 50

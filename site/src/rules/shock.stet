@@ -16,10 +16,14 @@ pub const widest_offset = 120
 // How much wood a shock crosses in a tick, which is a sixtieth of a second.
 pub const speed = 22
 
+// Even the hardest shock in the springiest wood is spent by the time that it has run this far.
+pub const farthest_front = 5000
+
 pub type Force = Int where least_force <= it <= most_force
 pub type Strength = Int where 0 <= it <= most_force * strength_per_force
 pub type Offset = Int where -widest_offset <= it <= widest_offset
 pub type Along = Int where 0 <= it <= sets.shelf_length
+type Front = Int where 0 <= it <= farthest_front
 type Loss = Int where 20 <= it <= 80
 
 pub type Heft = tap | thump | wallop
@@ -50,7 +54,7 @@ pub fn wood_between(a: Spot, b: Spot) -> Size {
 pub type Shock {
   pub readonly blow: Blow,
   pub readonly seed: u32,
-  pub readonly front: Size = 0,
+  pub readonly front: Front = 0,
   loss: Loss,
 }
 
@@ -70,7 +74,8 @@ pub fn Shock.felt_at(self, spot: Spot) -> Strength {
   if @front <= distance < @front + speed { @strength_after(distance) } else { 0 }
 }
 
-pub fn Shock.spread(edit self) { @front += speed }
+// The shock one tick later.
+pub fn Shock.next(self) -> Shock { Shock { ..self, front: min(@front + speed, farthest_front) } }
 
 pub fn Shock.is_spent(self) -> Bool { @strength_after(@front) == 0 }
 

@@ -3,7 +3,7 @@ fn feel(blow: Blow, springiness: Percent, spot: Spot) -> List<(Int, Int)> {
   var shock = Shock.new(blow, springiness, 0), felt = List<(Int, Int)>(), tick = 0
   while not shock.is_spent() {
     if shock.felt_at(spot) > 0 { felt.push((tick, shock.felt_at(spot))) }
-    shock.spread()
+    shock = shock.next()
     tick += 1
   }
 

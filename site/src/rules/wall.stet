@@ -4,10 +4,11 @@ import ./dunes { Dunes }
 import ./grain { Grain }
 import ./home { Home, grain_count, home_of }
 import ./jolt { Jolt, jolt_at }
+import ./progress { are_helped, are_same_grains, are_settling, are_unharmed }
 import ./screen { Column }
 import ./sets
 import ./settings { Percent, Settings }
-import ./shock { Blow, Shock }
+import ./shock { Blow, Shock, hardest_tap }
 
 pub type Wall {
   pub readonly grains: List<Grain>,
@@ -56,32 +57,68 @@ pub fn Wall.strike(edit self, blow: Blow, springiness: Percent) {
   @shocks.push(Shock.new(blow, springiness, @blow_count))
 }
 
-pub spec fn same_colors(before: [Grain], after: [Grain]) -> Bool {
-  before.size == after.size and every id in 0..before.size { after[id].color == before[id].color }
-}
-
 // Moves everything on by a sixtieth of a second.
 pub fn Wall.tick(edit self, settings: Settings) {
-  claim same_colors(old @grains, @grains)
+  spec before = old @grains
+  claim every id in 0..grain_count { @grains[id].color == before[id].color }
+  claim @shocks == (old @shocks).map(shock => shock.next()).filter(shock => not shock.is_spent())
 
-  for shock in @shocks { shake(edit @grains, edit @dunes, shock, settings) }
-  for edit shock in @shocks { shock.spread() }
-  @shocks.retain(shock => not shock.is_spent())
-  for edit grain in @grains { grain.advance(settings, edit @dunes) }
+  // Taps do no harm, however many overlap, and a lone one helps. Left alone, grains come to rest.
+  spec is_gentle = every shock in old @shocks { shock.blow.force <= hardest_tap }
+  claim if is_gentle { are_unharmed(before, @grains) }
+  claim if is_gentle and old @shocks.size == 1 { are_helped((old @shocks)[0], before, @grains) }
+  claim if old @shocks.is_empty() { are_settling(before, @grains) }
+
+  for done, shock in @shocks {
+    invariant are_same_grains(before, @grains)
+    invariant if is_gentle { are_unharmed(before, @grains) }
+    invariant if done == 0 { @grains == before }
+    invariant if is_gentle and done == 1 { are_helped(@shocks[0], before, @grains) }
+
+    shake(edit @grains, edit @dunes, shock, settings)
+  }
+
+  @shocks = @shocks.map(shock => shock.next()).filter(shock => not shock.is_spent())
+  advance(edit @grains, edit @dunes, settings)
 }
 
 // Jolts the grains in every column that the shock's front is passing.
 fn shake(edit grains: [Grain], edit heaps: Dunes, shock: Shock, settings: Settings) {
-  var jolts: List<Jolt?> = List.filled(dunes.column_count, none)
-  for set in 0..sets.count {
-    for column in 0..screen.columns {
-      jolts[dunes.index_of(set, column)] = jolt_at(shock, set, column) else continue
-      heaps.clear(set, column)
-    }
-  }
+  claim are_same_grains(old grains, grains)
+  claim if shock.blow.force <= hardest_tap { are_unharmed(old grains, grains) }
+  claim if shock.blow.force <= hardest_tap { are_helped(shock, old grains, grains) }
 
+  jolts = lift_columns(edit heaps, shock)
   for edit grain in grains {
     column = grain.footing() else continue
     if jolts[dunes.index_of(grain.set, column)] is some(jolt) { grain.feel(jolt, settings) }
   }
+}
+
+// Returns each column's jolt, and empties the columns that have one, whose grains all leap.
+fn lift_columns(edit heaps: Dunes, shock: Shock) -> List<Jolt?> {
+  claim result.size == dunes.column_count
+  claim every set in 0..sets.count {
+    every column in 0..screen.columns {
+      result[dunes.index_of(set, column)] == jolt_at(shock, set, column)
+    }
+  }
+
+  jolts = List.filled_by(
+    dunes.column_count,
+    index => jolt_at(shock, index / screen.columns, index % screen.columns),
+  )
+  for index, jolt in jolts {
+    if jolt is not none { heaps.clear(index / screen.columns, index % screen.columns) }
+  }
+
+  jolts
+}
+
+fn advance(edit grains: [Grain], edit heaps: Dunes, settings: Settings) {
+  claim are_same_grains(old grains, grains)
+  claim are_unharmed(old grains, grains) and are_settling(old grains, grains)
+  claim every id, was in old grains { was.state is not :heaped(_) or grains[id] == was }
+
+  for edit grain in grains { grain.advance(settings, edit heaps) }
 }

@@ -1,3 +1,4 @@
+import ./patience { Tap, mend_by_tapping }
 import ./tally { tally_sets }
 
 fn numbered_wall(is_held: fn(Home) -> Bool) -> Wall {
@@ -97,4 +98,15 @@ test "after many overlapping blows, each dune is as deep as the grains that lie 
   for index, count in counts {
     expect wall.dunes.depth(index / screen.columns, index % screen.columns) == count
   }
+}
+
+test "tapping mends a beaten wall, even with the sliders at their worst" {
+  set_time_limit(120s)
+  worst = Settings { gravity: 100, springiness: 100, cling: 0 }
+  var wall = numbered_wall(home => home.row < 20)
+  wall.suffer_a_beating(worst)
+  expect wall.grains.count(grain => grain.is_stray()) > 5000
+  mend_by_tapping(edit wall, Tap { offset: 120, force: 20 }, worst)
+  expect tally_sets(wall).all(tally => tally.is_whole() and tally.loose() == 0)
+  expect wall.grains.all(grain => grain.color == grain.home.owner())
 }
