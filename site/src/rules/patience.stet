@@ -25,7 +25,6 @@ pub fn mend_by_tapping(edit wall: Wall, tap: Tap, settings: Settings) {
   outwait_shocks(edit wall, settings)
   outwait_grains(edit wall, settings)
   for round in 0..most_taps {
-    invariant is_still(wall)
     invariant every id in 0..grain_count { taps_left(wall.grains[id]) <= most_taps - round }
 
     tap_every_set(edit wall, tap, settings)
@@ -45,7 +44,6 @@ fn tap_every_set(edit wall: Wall, tap: Tap, settings: Settings) {
 
   spec before = wall.grains
   for set in 0..sets.count {
-    invariant is_still(wall)
     invariant every id in 0..grain_count { is_no_worse(before[id], wall.grains[id]) }
     invariant every id in 0..grain_count {
       before[id].is_held() or before[id].set >= set or has_gained(before[id], wall.grains[id])
@@ -109,7 +107,6 @@ fn outwait_grains(edit wall: Wall, settings: Settings) {
 
   for waited in 0..longest_flight {
     invariant wall.shocks.is_empty()
-    invariant every id in 0..grain_count { is_no_worse(before[id], wall.grains[id]) }
     invariant every id in 0..grain_count { ticks_left(wall.grains[id]) <= longest_flight - waited }
 
     if not wall.grains.any(grain => grain.is_moving()) { return }

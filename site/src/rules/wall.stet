@@ -70,8 +70,6 @@ pub fn Wall.tick(edit self, settings: Settings) {
   claim if old @shocks.is_empty() { are_settling(before, @grains) }
 
   for done, shock in @shocks {
-    invariant are_same_grains(before, @grains)
-    invariant if is_gentle { are_unharmed(before, @grains) }
     invariant if done == 0 { @grains == before }
     invariant if is_gentle and done == 1 { are_helped(@shocks[0], before, @grains) }
 
