@@ -27,6 +27,7 @@ pub fn mend_by_tapping(edit wall: Wall, tap: Tap, settings: Settings) {
   for round in 0..most_taps {
     invariant every id in 0..grain_count { taps_left(wall.grains[id]) <= most_taps - round }
 
+    if wall.grains.all(grain => grain.is_held()) { return }
     tap_every_set(edit wall, tap, settings)
   }
 }
