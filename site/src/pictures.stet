@@ -16,7 +16,9 @@ const all_cells = Camera2d { top_left: Vec2.zero(), size: vec2(cells_across, cel
 pub fn tile_of(set: SetId) -> Vec2 { vec2(F32(sets.slot_of(set)), F32(sets.shelf_of(set))) }
 
 // Where a place in a tile, from (0, 0) to (1, 1), is in the whole texture.
-pub fn texture_uv(tile: Vec2, uv: Vec2) -> Vec2 { (tile + uv) / vec2(sets.per_shelf, sets.shelf_count) }
+pub fn texture_uv(tile: Vec2, uv: Vec2) -> Vec2 {
+  (tile + uv) / vec2(sets.per_shelf, sets.shelf_count)
+}
 
 // The grains are sent as plain words, which is far quicker than sending records. `cells` has the
 // color of each cell's held grain, whose alpha is one more than its glint, or else 0.
@@ -54,7 +56,8 @@ pub fn render(edit frame: Frame, grains: [Grain]) -> Texture {
 
 fn draw_held(edit pass: RenderPass, cells: gpu.Buffer<u32>) {
   pass.fill_with_alpha(:replace, pixel => {
-    word = cells.items()[pixel.row() / pixels_per_cell * cells_across + pixel.column() / pixels_per_cell]
+    word =
+      cells.items()[pixel.row() / pixels_per_cell * cells_across + pixel.column() / pixels_per_cell]
     if word == 0 { return transparent }
     glint = (F32(word >> 24) - 1) / glint_ticks
     color = bead(word, pixel.position_2d().map(fract) - 0.5)
@@ -75,9 +78,12 @@ fn draw_loose(edit pass: RenderPass, places: gpu.Buffer<u32>, colors: gpu.Buffer
       at = vec2(F32(place >> 16), F32(place & 0xffff)) / screen.cell
       (all_cells.project(at + offset), (offset, colors.items()[corner / 3]))
     },
-    (_, (offset, color), _) => bead(color, offset).with_alpha(smoothstep(0.7, 0.5, offset.length())),
+    (_, (offset, color), _) => bead(color, offset)
+      .with_alpha(smoothstep(0.7, 0.5, offset.length())),
   )
 }
 
 // A grain's color, some way from its middle. It's lit from the top left.
-fn bead(color: u32, offset: Vec2) -> Rgb { Rgba.from_packed(color).rgb() * (1.2 - (offset + 0.15).length() * 0.5) }
+fn bead(color: u32, offset: Vec2) -> Rgb {
+  Rgba.from_packed(color).rgb() * (1.2 - (offset + 0.15).length() * 0.5)
+}
