@@ -7,7 +7,7 @@ test "a thump makes a heap leap" with test_tabs {
   tab.visit("/")
   wait(50ms)
   before = tab.color_at(css("canvas"), 150.0, 135.0)
-  expect before.r + before.g + before.b == 0
+  expect before.g > before.r  // This is the wallpaper.
   tab.point_at(css("canvas"), 150.0, 150.0)
   tab.pointer_down()
   tab.set_gpu_drawing(false)
@@ -15,5 +15,5 @@ test "a thump makes a heap leap" with test_tabs {
   tab.set_gpu_drawing(true)
   wait(34ms)
   after = tab.color_at(css("canvas"), 150.0, 135.0)
-  expect after.r + after.g + after.b > 60
+  expect after.r > after.g
 }

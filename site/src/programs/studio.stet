@@ -101,7 +101,13 @@ pub fn weather() -> Program {
     oval(35, 38, 14, 7, 0x58b848).turned(0.6),
     oval(6, 43, 6, 4, 0x58b848),
   ]
-  beaches = land.map(part => Shape { ..oval(0, 0, 1, 1, 0xf4e29a), center: part.center, half: part.half + 1.5, axis: part.axis })
+  beaches = land.map(part => Shape {
+    ..oval(0, 0, 1, 1, 0xf4e29a),
+    center: part.center,
+    half: part.half + 1.5,
+    axis: part.axis,
+  })
+
   map = [box(32, 24, 64, 48, 0x18a8e0).down_to(0x0c68c0)] + beaches + land
   sun = List.filled_by(4, k => box(0, 0, 19, 1.6, 0xffd020).turned(F32(k) * 0.785))
     + [disc(0, 0, 12, 0xfff060).down_to(0xffa818)]
