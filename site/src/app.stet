@@ -2,18 +2,29 @@
 import browser
 import gpu
 import graphics
-import shading { Vec2, vec2 }
+import shading { Camera2d, vec2 }
+import ./camera
+import ./controls { Order }
 import ./rules/settings { Settings }
+import ./scene
 import ./world { World }
 
 const tick_seconds = 1.0 / 60.0
 
 var screen: HTMLCanvasElement? = none
 var has_gpu: Bool? = none
-var press: Vec2? = none
+var shown: Camera2d = camera.view_for(1)
+var orders: List<Order> = []
 
-fn place_of(event: PointerEvent) -> Vec2 {
-  vec2(F32(event.x / max(event.width, 1.0)), F32(event.y / max(event.height, 1.0)))
+fn point(event: PointerEvent) {
+  uv = vec2(F32(event.x / max(event.width, 1.0)), F32(event.y / max(event.height, 1.0)))
+  @orders.push(:point(@shown.top_left + uv * @shown.size))
+}
+
+fn press(event: PointerEvent) {
+  if event.button != 0 { return }
+  point(event)
+  @orders.push(:wind_up)
 }
 
 // A browser may take its GPU away, as after a long sleep, and then have none for a while.
@@ -41,16 +52,18 @@ task play {
     // Ticks are all the same length. A hidden tab gets no frames, so the gap is limited.
     unspent = min(unspent + (now - last_frame) / 1000.0, 6.25 * tick_seconds)
     last_frame = now
+    given = replace(edit @orders, [])
     if @has_gpu != true { continue }
 
     graphics.resize_to_display(canvas)
-    if @press.take() is some(at) { world.press(at, Settings {}) }
+    @shown = camera.view_for(F32(canvas.width) / F32(max(canvas.height, 1)))
+    for order in given { world.obey(order) }
     while unspent >= tick_seconds {
       world.tick(Settings {})
       unspent -= tick_seconds
     }
 
-    world.draw(canvas)
+    scene.draw(world, canvas, @shown)
   }
 }
 
@@ -60,7 +73,10 @@ view Page() {
       role="img"
       aria-label="Twelve televisions, whose pictures are made of loose grains"
       on.mount={@screen = element}
-      on.pointerdown={@press = place_of(event)}
+      on.pointerdown={press(event)}
+      on.pointermove={point(event)}
+      on.pointerup={@orders.push(:let_fly)}
+      on.pointercancel={@orders.push(:relax)}
     ></canvas>
     if @has_gpu == false { <p>"This page needs WebGPU."</p> }
   </main>

@@ -1,8 +1,8 @@
 // Draws the grains that are inside the sets, on one texture that has a tile for each screen.
 import gpu
 import graphics { Frame, RenderPass, Sampler, Texture }
-import math { tau }
-import shading { Camera2d, Rgb, Rgba, Vec2, direction, fract, smoothstep, transparent, vec2 }
+import shading { Camera2d, Vec2, fract, transparent, vec2 }
+import ./art/beads { bead, corner_of_bead, round_bead }
 import ./rules/grain { Grain, glint_ticks }
 import ./rules/screen
 import ./rules/sets { SetId }
@@ -65,7 +65,6 @@ fn draw_held(edit pass: RenderPass, cells: gpu.Buffer<u32>) {
   })
 }
 
-// Each grain is a disc, cut out of one triangle.
 fn draw_loose(edit pass: RenderPass, places: gpu.Buffer<u32>, colors: gpu.Buffer<u32>) {
   pass.draw(
     :triangles,
@@ -74,16 +73,10 @@ fn draw_loose(edit pass: RenderPass, places: gpu.Buffer<u32>, colors: gpu.Buffer
     :alpha,
     (corner, _) => {
       place = places.items()[corner / 3]
-      offset = direction(F32(corner % 3) * tau / 3) * 1.4
+      offset = corner_of_bead(corner)
       at = vec2(F32(place >> 16), F32(place & 0xffff)) / screen.cell
       (all_cells.project(at + offset), (offset, colors.items()[corner / 3]))
     },
-    (_, (offset, color), _) => bead(color, offset)
-      .with_alpha(smoothstep(0.7, 0.5, offset.length())),
+    (_, (offset, color), _) => round_bead(color, offset),
   )
-}
-
-// A grain's color, some way from its middle. It's lit from the top left.
-fn bead(color: u32, offset: Vec2) -> Rgb {
-  Rgba.from_packed(color).rgb() * (1.2 - (offset + 0.15).length() * 0.5)
 }

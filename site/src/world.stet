@@ -1,45 +1,59 @@
-// The repair shop. app.stet calls these methods.
-import browser
-import graphics { Frame }
-import shading { Vec2, black }
-import ./art/brush { paint }
-import ./camera
-import ./pictures
+// The repair shop, and all that moves in it. scene.stet draws it.
+import shading { Vec2, noise, vec2 }
+import ./controls { Order, target_at }
 import ./programs/listings
+import ./repairman/repairman { Repairman }
+import ./rules/home { Home }
+import ./rules/sets
 import ./rules/settings { Settings }
 import ./rules/shock { Blow }
+import ./rules/tally { Tally, tally_sets }
 import ./rules/wall { Wall }
-import ./shop/room
+import ./shop/cabinets { cabinets }
 import ./shop/shelves { Shelves }
+import ./shop/television { Television }
 
-pub type World { wall: Wall, shelves: Shelves = Shelves.new() }
-
-pub fn World.new() -> World {
-  World { wall: Wall.new(listings.programs().flat_map(program => program.colors()), _ => false) }
+pub type World {
+  pub readonly wall: Wall,
+  pub readonly tallies: List<Tally>,
+  pub readonly shelves: Shelves,
+  pub readonly televisions: List<Television>,
+  pub readonly repairman: Repairman = Repairman.new(),
+  ticks: Int = 0,
 }
 
-// `at` runs from (0, 0) to (1, 1) across the canvas.
-pub fn World.press(edit self, at: Vec2, settings: Settings) {
-  set = (at.y * 3).to_int_clamped(0, 2) * 4 + (at.x * 4).to_int_clamped(0, 3)
-  @wall.strike(Blow { set, force: 55 }, settings.springiness)
+pub fn World.new() -> World {
+  pictures = listings.programs().map(program => program.colors())
+  wall = Wall.new(pictures.flat_map(colors => colors), home => starts_held(home))
+  (shelves, models) = (Shelves.new(), cabinets())
+  televisions =
+    List.filled_by(sets.count, set => Television.new(set, models[set], pictures[set], shelves))
+  World { tallies: tally_sets(wall), wall, shelves, televisions }
+}
+
+// When the shop opens, a few tatters of each picture still hang above its heap.
+fn starts_held(home: Home) -> Bool {
+  at = vec2(F32(home.column + home.set * 70), F32(home.row))
+  noise(at * 0.07) + noise(at * 0.9) * 0.2 > 0.66 + F32(max(30 - home.row, 0)) * 0.05
+}
+
+// The time in seconds. It starts again each hour, since a shader's numbers have few digits.
+pub fn World.time(self) -> F32 { F32(@ticks % 216_000) / 60 }
+
+pub fn World.obey(edit self, order: Order) {
+  match order {
+    :point(place) => @repairman.aim_at(target_at(place))
+    :wind_up => @repairman.wind_up()
+    :let_fly => @repairman.let_fly()
+    :relax => @repairman.relax()
+  }
 }
 
 pub fn World.tick(edit self, settings: Settings) {
+  @ticks += 1
+  if @repairman.tick(@televisions) is some(blow) { @wall.strike(blow, settings.springiness) }
   @shelves.tick(@wall.shocks, settings.springiness)
+  for edit television in @televisions { television.tick(@wall.shocks, @shelves, settings) }
   @wall.tick(settings)
-}
-
-pub fn World.draw(self, canvas: HTMLCanvasElement) {
-  var frame = Frame.new(canvas)
-  tiles = pictures.render(edit frame, @wall.grains)
-  view = camera.view_for(F32(frame.width) / F32(frame.height))
-  pixel_size = view.size.y / F32(frame.height)
-  frame.render_to_screen(black, (edit pass) => {
-    pass.camera = view
-    pass.fill(pixel => room.backdrop(pixel.position_2d()))
-    paint(edit pass, room.fittings, pixel_size)
-    @shelves.draw(edit pass, pixel_size)
-    pass.fill_with_alpha(:multiply, pixel => room.light_at(pixel.position_2d()).opaque())
-    pass.fill_with_alpha(:premultiplied, pixel => pixel.sample(tiles, pixel.uv))
-  })
+  @tallies = tally_sets(@wall)
 }

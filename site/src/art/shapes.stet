@@ -86,6 +86,13 @@ pub fn Shape.faded(self, opacity: F32) -> Shape { Shape { ..self, opacity: @opac
 // Shades it from its own color at the top to this one at the bottom.
 pub fn Shape.down_to(self, color: u32) -> Shape { Shape { ..self, bottom_color: srgb(color) } }
 
+// Draws one dark line around a group of shapes.
+pub fn outlined(figure: [Shape], width: F32 = 2) -> List<Shape> {
+  ink = srgb(0x20120c)
+  figure.map(shape => Shape { ..shape, top_color: ink, bottom_color: ink, ring_width: 2 * width })
+    + figure
+}
+
 // Where a figure stands. A `facing` of -1 mirrors it.
 pub data Pose { at: Vec2, angle: F32 = 0, scale: F32 = 1, facing: F32 = 1 }
 

@@ -1,0 +1,25 @@
+// What a person can tell the repairman to do.
+import shading { Vec2, vec2 }
+import ./repairman/repairman { Target }
+import ./rules/sets
+import ./rules/shock { widest_offset }
+import ./shop/shelves { resting_top }
+
+// A place that's pointed at is in the shop's units.
+pub type Order = point(Vec2) | wind_up | let_fly | relax
+
+// The set that a place belongs to. A plank goes with the sets that stand on it.
+pub fn target_at(place: Vec2) -> Target {
+  var shelf = 0
+  while shelf < sets.shelf_count - 1 and place.y > resting_top(shelf, place.x) + 30 { shelf += 1 }
+
+  x = place.x.to_int_clamped(0, sets.shelf_length)
+  slot = ((x - sets.middle_of(0) + sets.spacing / 2) / sets.spacing).clamp(0, sets.per_shelf - 1)
+  set = shelf * sets.per_shelf + slot
+  Target { set, offset: (x - sets.middle_of(set)).clamp(-widest_offset, widest_offset) }
+}
+
+expect target_at(vec2(600, 480)) == Target { set: 5, offset: -25 }
+expect target_at(vec2(830, 335)) == Target { set: 2, offset: -120 }
+expect target_at(vec2(-900, -900)) == Target { set: 0, offset: -120 }
+expect target_at(vec2(9000, 9000)) == Target { set: 11, offset: 120 }

@@ -1,0 +1,123 @@
+// The repairman, who rides a rolling ladder to wherever he's pointed, winds up, and thumps.
+import shading { Vec2, mix, vec2 }
+import ../rules/sets { SetId, Side }
+import ../rules/shock { Blow, Force, Offset, heft_of, least_force, most_force }
+import ../shop/television { Television }
+
+// A click is over within this many ticks, and counts as the lightest tap.
+const click_ticks = 12
+const swing_ticks = 4
+const recoil_ticks = 9
+const most_waiting = 3
+pub const shoulder_height = 200
+
+pub data Target { set: SetId, offset: Offset = 0 }
+
+pub fn Target.place(self, televisions: [Television]) -> Vec2 { televisions[@set].top(F32(@offset)) }
+
+type Arm = free | swinging(ticks_left: Int) | recoiling(on: Target, ticks_left: Int)
+
+// `blows` are those that he's been asked for and hasn't yet landed. He stands on `side` of a set.
+// `effort` and `wince` run from 0 to 1.
+pub type Repairman {
+  pub readonly target: Target = Target { set: 5, offset: -70 },
+  pub readonly side: Side = :left,
+  pub readonly feet: Vec2 = vec2(440, 580),
+  pub readonly fist: Vec2 = vec2(540, 350),
+  pub readonly lean: F32 = 0,
+  pub readonly effort: F32 = 0,
+  pub readonly wince: F32 = 0,
+  wound_ticks: Int? = none,
+  blows: List<Blow> = [],
+  arm: Arm = :free,
+}
+
+pub fn Repairman.new() -> Repairman { Repairman {} }
+
+// ## Orders
+
+pub fn Repairman.aim_at(edit self, target: Target) { @target = target }
+
+pub fn Repairman.wind_up(edit self) { @wound_ticks = @wound_ticks else 0 }
+
+// How hard he'd hit now, if he's winding up.
+pub fn Repairman.force(self) -> Force? {
+  ticks = try @wound_ticks
+  (least_force + (ticks - click_ticks) * 5 / 6).clamp(least_force, most_force)
+}
+
+pub fn Repairman.let_fly(edit self) {
+  if @force() is some(force) { @strike(force) }
+}
+
+pub fn Repairman.strike(edit self, force: Force) {
+  @relax()
+  if @blows.size < most_waiting {
+    @blows.push(Blow { set: @target.set, offset: @target.offset, force })
+  }
+}
+
+pub fn Repairman.relax(edit self) { @wound_ticks = none }
+
+pub fn Repairman.is_busy(self) -> Bool {
+  @wound_ticks is not none or not @blows.is_empty() or @arm != :free
+}
+
+// ## Moving
+
+// Returns the blow that lands in this tick, if one does.
+pub fn Repairman.tick(edit self, televisions: [Television]) -> Blow? {
+  @wound_ticks = @wound_ticks.map(ticks => ticks + 1)
+  job = @job()
+  has_arrived = @ride_to(job, job.place(televisions))
+  @move_fist(job.place(televisions))
+  @effort = mix(@effort, F32(@force() else 0) / most_force, 0.25)
+  @wince = max(@wince - 0.008, 0)
+  @swing(has_arrived)
+}
+
+// He finishes the blows that he's been asked for before he follows the pointer again.
+fn Repairman.job(self) -> Target {
+  if @arm is :recoiling(on, _) { return on }
+  blow = @blows.first() else return @target
+  Target { set: blow.set, offset: blow.offset }
+}
+
+// He keeps to the gaps between the sets, and leans in to reach. Returns whether he's there.
+fn Repairman.ride_to(edit self, job: Target, place: Vec2) -> Bool {
+  if job.offset.abs() > 20 {
+    @side = if job.offset < 0 { :left } else { :right }
+  }
+
+  reach = 165 - F32(job.offset * @side.sign()) * 0.62
+  way = place + vec2(F32(@side.sign()) * reach, shoulder_height - 14) - @feet
+  @feet += way.normalize_or_zero() * min(way.length() * 0.17, 42)
+  @lean = mix(@lean, (reach - 90) * 0.0042 - @effort * 0.25, 0.3)
+  way.length() < 40
+}
+
+fn Repairman.move_fist(edit self, place: Vec2) {
+  landed = place - vec2(0, 14)
+  raised = vec2(80 + @lean * 130, -240).mix(vec2(25, -310), @effort)
+  @fist = match @arm {
+    :free => @fist.mix(@feet + raised * vec2(F32(-@side.sign()), 1), 0.55)
+    :swinging(ticks_left) => @fist.mix(landed, 1 / F32(ticks_left + 1))
+    :recoiling(_, _) => landed
+  }
+}
+
+fn Repairman.swing(edit self, has_arrived: Bool) -> Blow? {
+  match @arm {
+    :free => if has_arrived and not @blows.is_empty() { @arm = :swinging(swing_ticks) }
+    :swinging(0) => {
+      @arm = :recoiling(@job(), recoil_ticks)
+      if heft_of(@blows[0].force) == :wallop { @wince = 1 }
+      return @blows.remove(0)
+    }
+    :swinging(ticks_left) => @arm = :swinging(ticks_left - 1)
+    :recoiling(_, 0) => @arm = :free
+    :recoiling(on, ticks_left) => @arm = :recoiling(on, ticks_left - 1)
+  }
+
+  none
+}

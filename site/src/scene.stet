@@ -1,0 +1,40 @@
+// Draws the world, from back to front.
+import browser
+import gpu
+import graphics { Frame, RenderPass }
+import shading { Camera2d, black }
+import ./art/brush { paint }
+import ./pictures
+import ./repairman/figure { figure }
+import ./shop/room
+import ./shop/spray
+import ./world { World }
+
+pub fn draw(world: World, canvas: HTMLCanvasElement, view: Camera2d) {
+  var frame = Frame.new(canvas)
+  (pixel_size, time) = (view.size.y / F32(frame.height), world.time())
+  tiles = pictures.render(edit frame, world.wall.grains)
+  frame.render_to_screen(black, (edit pass) => {
+    pass.camera = view
+    draw_furniture(edit pass, world, pixel_size)
+    pass.draw_quads(
+      gpu.Buffer.of(world.televisions.map(television => television.tube())),
+      :alpha,
+      tube => tube.quad(),
+      (pixel, tube) => tube.color_at(pixel, tiles, time, pixel_size),
+    )
+    paint(edit pass, figure(world.repairman, time), pixel_size)
+    spray.draw(edit pass, world.wall.grains, world.televisions)
+  })
+}
+
+fn draw_furniture(edit pass: RenderPass, world: World, pixel_size: F32) {
+  halos = world.televisions.flat_map(television => television.halo(world.tallies[television.set]))
+  cabinets =
+    world.televisions.flat_map(television => television.shapes(world.tallies[television.set]))
+  pass.fill(pixel => room.backdrop(pixel.position_2d()))
+  paint(edit pass, halos + room.fittings, pixel_size)
+  world.shelves.draw(edit pass, pixel_size)
+  paint(edit pass, cabinets, pixel_size)
+  pass.fill_with_alpha(:multiply, pixel => room.light_at(pixel.position_2d()).opaque())
+}

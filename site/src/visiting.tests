@@ -1,0 +1,57 @@
+// Helpers for the tests that open the page.
+import test_tabs { BrowserTab, TestColor, css, open_blank_tab, wait }
+
+// The GPU is slow in a test, so the tab draws nothing except when a test calls `look`.
+pub fn open_shop() -> BrowserTab {
+  tab = open_blank_tab()
+  tab.add_gpu()
+  tab.resize(870, 600)
+  tab.set_frame_rate(10)
+  tab.visit("/")
+  tab.set_gpu_drawing(false)
+  wait(200ms)
+  tab
+}
+
+pub fn look(tab: BrowserTab) {
+  tab.set_gpu_drawing(true)
+  wait(100ms)
+  tab.set_gpu_drawing(false)
+}
+
+// These tests give places in the shop's units. The canvas shows 1740 of them across, and has
+// (820, 470) in its middle.
+fn on_canvas(tab: BrowserTab, x: Int, y: Int) -> (F64, F64) {
+  canvas = tab.bounding_box(css("canvas"))
+  scale = canvas.width / 1740.0
+  (canvas.width / 2.0 + F64(x - 820) * scale, canvas.height / 2.0 + F64(y - 470) * scale)
+}
+
+pub fn color(tab: BrowserTab, x: Int, y: Int) -> TestColor {
+  (left, top) = on_canvas(tab, x, y)
+  tab.color_at(css("canvas"), left, top)
+}
+
+// How many of twelve points, in a level row from (x, y), have a color.
+pub fn count_in_row(tab: BrowserTab, x: Int, y: Int, step: Int, has: fn(TestColor) -> Bool) -> Int {
+  List.filled_by(12, k => color(tab, x + k * step, y)).count(has)
+}
+
+pub fn is_dark(c: TestColor) -> Bool { max(c.r, max(c.g, c.b)) < 90 }
+pub fn is_white(c: TestColor) -> Bool { min(c.r, min(c.g, c.b)) > 170 }
+pub fn is_red(c: TestColor) -> Bool { c.r > 150 and c.r > 2 * c.g and c.r > 2 * c.b }
+pub fn is_green(c: TestColor) -> Bool { c.g > 110 and c.g > c.r + 30 and c.g > c.b + 30 }
+pub fn is_blue(c: TestColor) -> Bool { c.b > 110 and c.b > c.r + 40 and c.b > c.g }
+pub fn is_brown(c: TestColor) -> Bool { c.r > 80 and c.r > c.g + 15 and c.g > c.b + 10 }
+
+pub fn point_at(tab: BrowserTab, x: Int, y: Int) {
+  (left, top) = on_canvas(tab, x, y)
+  tab.point_at(css("canvas"), left, top)
+}
+
+pub fn hold(tab: BrowserTab, x: Int, y: Int, time: Duration) {
+  point_at(tab, x, y)
+  tab.pointer_down()
+  wait(time)
+  tab.pointer_up()
+}
