@@ -6,7 +6,7 @@ import ./jolt { Jolt, tap_strength, thump_strength }
 import ./motion { Fall, Leap, Pull, Swirl, pull_of }
 import ./progress { has_gained, is_no_worse, is_settling }
 import ./screen { Column, Point }
-import ./sets { SetId }
+import ./sets { SetId, Side }
 import ./settings { Percent, Settings }
 
 // Each direct jolt improves a loose grain's aim, and with a perfect one it leaps straight home.
@@ -99,7 +99,7 @@ pub fn Grain.feel(edit self, jolt: Jolt, settings: Settings) {
   if jolt.throws(toughness) {
     @throw(jolt.heading(), edit scrap_dice)
   } else if @is_held() {
-    if jolt.loosens(toughness, settings.cling) { @let_go(pull, edit scrap_dice, edit dice) }
+    if jolt.loosens(toughness, settings.cling) { @let_go(jolt.heading(), pull, edit dice) }
   } else if @is_stray() and @is_ready_to_hop(jolt, edit scrap_dice) {
     @hop_homeward(edit dice)
   } else {
@@ -108,14 +108,16 @@ pub fn Grain.feel(edit self, jolt: Jolt, settings: Settings) {
 }
 
 // A scrap keeps its shape on the way, so it can be recognized when it arrives.
-fn Grain.throw(edit self, side: sets.Side, edit scrap_dice: Dice) {
+fn Grain.throw(edit self, side: Side, edit scrap_dice: Dice) {
   to = scatter(@home.point(), 8, edit scrap_dice)
   @cross(sets.next_on(side, @set), to, scrap_dice.between(45, 80))
 }
 
-fn Grain.let_go(edit self, pull: Pull, edit scrap_dice: Dice, edit dice: Dice) {
-  to = scatter(scatter(@home.point(), 4, edit scrap_dice), 2, edit dice)
-  @state = :shaken(Leap.new(@home.point(), to, pull))
+// It's knocked well to one side, or it would fall straight back into place.
+fn Grain.let_go(edit self, side: Side, pull: Pull, edit dice: Dice) {
+  from = @home.point()
+  aside = screen.rebound(from.x + side.sign() * 4 * screen.cell, from.y + 2 * screen.cell)
+  @state = :shaken(Leap.new(from, scatter(aside, 1, edit dice), pull))
 }
 
 fn Grain.is_ready_to_hop(self, jolt: Jolt, edit scrap_dice: Dice) -> Bool {
@@ -141,7 +143,7 @@ fn scatter(at: Point, cells: Size, edit dice: Dice) -> Point {
 // A leap that's high enough to reach home does the most for a grain's aim, so pictures tend to rise
 // from the bottom up.
 fn Grain.leap(edit self, jolt: Jolt, pull: Pull, edit dice: Dice) {
-  var peak = jolt.blind_peak(@at(), pull, edit dice)
+  var peak = jolt.blind_peak(@set, @at(), pull, edit dice)
   if jolt.is_direct {
     gain = jolt.kick() / (if peak.y >= @home.point().y { 7000 } else { 15_000 })
     @aim = min(@aim + 1 + dice.between(gain / 2, gain + 1), perfect_aim)

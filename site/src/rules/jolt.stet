@@ -38,7 +38,7 @@ pub fn jolt_at(shock: Shock, set: SetId, column: Column) -> Jolt? {
 
 // Whether a held grain lets go. The repairman's hand steadies the set that he strikes.
 pub fn Jolt.loosens(self, toughness: Percent, cling: Percent) -> Bool {
-  not @is_direct and @strength > tap_strength + toughness * (100 + cling * 8)
+  not @is_direct and @strength > tap_strength + toughness * (100 + cling * 15)
 }
 
 pub fn Jolt.throws(self, toughness: Percent) -> Bool {
@@ -54,9 +54,14 @@ pub fn Jolt.kick(self) -> Size {
   if @is_direct { @strength * max(135 - @from_fist.abs() / 3, 50) / 100 } else { @strength / 3 }
 }
 
-// The top of a leap that has no aim at all. It scatters, and leans away from the blow.
-pub fn Jolt.blind_peak(self, from: Point, pull: Pull, edit dice: Dice) -> Point {
+// The top of a leap that has no aim at all. It scatters, leans away from the blow, and drifts
+// toward the still spots of the cabinet's floor.
+pub fn Jolt.blind_peak(self, set: SetId, from: Point, pull: Pull, edit dice: Dice) -> Point {
   climb = min(@kick() * 2 / pull, screen.height * 5 / 4) * dice.between(5, 100) / 100
-  lean = dice.between(-60, 60) + @from_fist.clamp(-60, 60) / 4
+  lean = dice.between(-60, 60) + @from_fist.clamp(-60, 60) / 6 + drift(set, from.column())
   screen.rebound(from.x + climb * lean / 100, from.y + climb)
 }
+
+// Grains gather where a floor shakes least, as sand does on a drum, which keeps the dunes from
+// being shaken flat. Each cabinet has its own still spots.
+fn drift(set: SetId, column: Column) -> Int { 48 - ((column + set * 13) % 32 - 16).abs() * 6 }

@@ -110,3 +110,13 @@ test "tapping mends a beaten wall, even with the sliders at their worst" {
   expect tally_sets(wall).all(tally => tally.is_whole() and tally.loose() == 0)
   expect wall.grains.all(grain => grain.color == grain.home.owner())
 }
+
+test "a heap that's shaken again and again still lies in dunes" {
+  var wall = numbered_wall(home => home.set != 5)
+  for blow in 0..8 {
+    wall.strike_and_settle(Blow { set: 4 + blow % 2 * 2, force: 60 })
+  }
+
+  depths = List.filled_by(40, k => wall.dunes.depth(5, k + 12)).sorted()
+  expect depths[39] > depths[0] + 15
+}
