@@ -5,7 +5,8 @@ import graphics
 import shading { Camera2d, vec2 }
 import ./camera
 import ./controls { Order }
-import ./rules/settings { Settings }
+import ./page/counter { Counter }
+import ./rules/tally { Score, score_of }
 import ./scene
 import ./world { World }
 
@@ -14,6 +15,7 @@ const tick_seconds = 1.0 / 60.0
 var screen: HTMLCanvasElement? = none
 var has_gpu: Bool? = none
 var shown: Camera2d = camera.view_for(1)
+var score = Score {}
 var orders: List<Order> = []
 
 fn point(event: PointerEvent) {
@@ -59,16 +61,18 @@ task play {
     @shown = camera.view_for(F32(canvas.width) / F32(max(canvas.height, 1)))
     for order in given { world.obey(order) }
     while unspent >= tick_seconds {
-      world.tick(Settings {})
+      world.tick(counter.sliders)
       unspent -= tick_seconds
     }
 
+    @score = score_of(world.tallies)
     scene.draw(world, canvas, @shown)
   }
 }
 
 view Page() {
-  <main>
+  <main class="dark">
+    <h1 class="sr-only">"One Good Thump"</h1>
     <canvas
       role="img"
       aria-label="Twelve televisions, whose pictures are made of loose grains"
@@ -78,6 +82,7 @@ view Page() {
       on.pointerup={@orders.push(:let_fly)}
       on.pointercancel={@orders.push(:relax)}
     ></canvas>
-    if @has_gpu == false { <p>"This page needs WebGPU."</p> }
+    <Counter score={@score}/>
+    if @has_gpu == false { <p class="no-gpu">"This page needs WebGPU."</p> }
   </main>
 }

@@ -1,6 +1,6 @@
-import test_tabs { wait }
+import test_tabs { BrowserTab, wait }
 import ./visiting {
-  color, count_in_row, hold, is_blue, is_brown, is_dark, is_green, is_red, look, open_shop,
+  color, count_in_row, counts, hold, is_blue, is_brown, is_dark, is_green, is_red, look, open_shop,
   point_at,
 }
 
@@ -45,4 +45,63 @@ test "the repairman, in his blue apron, rides to the set that's pointed at" {
   wait(1s)
   look(tab)
   expect is_blue(color(tab, 1215, 145)) and not is_blue(color(tab, 440, 425))
+}
+
+test "a wallop throws football pitch across the gap and into the cooking show" {
+  set_time_limit(120s)
+  tab = open_shop()
+  look(tab)
+  expect tab.is_visible("0 of 12 pictures whole")
+  expect counts(tab).sum() == 36_864 and counts(tab)[2] == 0
+  expect green_near(tab, 1170, 350) == 0 and green_near(tab, 1310, 430) == 0
+  hold(tab, 900, 480, 2s)
+  wait(500ms)
+  look(tab)
+  expect green_near(tab, 1170, 350) >= 2
+  wait(1s)
+  look(tab)
+  expect green_near(tab, 1310, 430) >= 2
+  expect counts(tab).sum() == 36_864 and counts(tab)[2] > 1000
+}
+
+fn green_near(tab: BrowserTab, x: Int, y: Int) -> Int {
+  [0, 20, 40].sum(down => count_in_row(tab, x, y + down, 9, c => is_green(c)))
+}
+
+// How many more grains are home after one thump.
+fn gain_with(slider: Str, level: Str) -> Int {
+  tab = open_shop()
+  before = counts(tab)[0]
+  tab.type(slider, level)
+  hold(tab, 600, 480, 900ms)
+  wait(1500ms)
+  gain = counts(tab)[0] - before
+  tab.close()
+  gain
+}
+
+test "each slider changes what a thump does" {
+  set_time_limit(180s)
+  usual = gain_with("Gravity", "50")
+  expect gain_with("Gravity", "100") < usual * 2 / 3
+
+  // Springy shelves stir far heaps, where a few grains catch. With no cling, the neighbors lose
+  // about as much as the struck set gains.
+  expect gain_with("Springiness", "100") > usual * 3 / 2
+  expect gain_with("Cling", "0") < usual / 4
+}
+
+test "the shop waits while its GPU is away, and loses nothing" {
+  set_time_limit(120s)
+  tab = open_shop()
+  hold(tab, 600, 480, 900ms)
+  wait(2500ms)
+  before = counts(tab)
+  tab.lose_gpu(3s)
+  wait(2500ms)
+  expect tab.is_visible("This page needs WebGPU.")
+  wait(1800ms)
+  expect not tab.is_visible("This page needs WebGPU.")
+  look(tab)
+  expect counts(tab) == before and is_red(color(tab, 1015, 401))
 }

@@ -55,3 +55,12 @@ pub fn hold(tab: BrowserTab, x: Int, y: Int, time: Duration) {
   wait(time)
   tab.pointer_up()
 }
+
+// The numbers of grains that the page says are home, loose and astray.
+pub fn counts(tab: BrowserTab) -> List<Int> {
+  tab.texts(css(".score small"))[0]
+    .replace(",", "")
+    .split(' ')
+    .list()
+    .filter_map(word => word.to_int())
+}

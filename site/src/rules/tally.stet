@@ -25,3 +25,21 @@ pub fn tally_sets(wall: Wall) -> List<Tally> {
 
   tallies
 }
+
+// How many pictures are whole, and then how many grains are held, loose in their own set, or in
+// another.
+pub data Score { whole: Int = 0, held: Int = 0, loose: Int = 0, strays: Int = 0 }
+
+pub fn score_of(tallies: [Tally]) -> Score {
+  Score {
+    whole: tallies.count(tally => tally.is_whole()),
+    held: tallies.sum(tally => tally.held),
+    loose: tallies.sum(tally => tally.loose() - tally.strays),
+    strays: tallies.sum(tally => tally.strays),
+  }
+}
+
+test "a stray is counted once, and doesn't stop a picture from being whole" {
+  tallies = [Tally { held: 3072, heaped: 5, strays: 5 }, Tally { held: 3060, heaped: 4, moving: 3 }]
+  expect score_of(tallies) == Score { whole: 1, held: 6132, loose: 7, strays: 5 }
+}

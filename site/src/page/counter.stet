@@ -1,0 +1,29 @@
+// The counter under the picture, which has the sliders and the count of what's mended.
+import ../rules/settings { Percent, Settings }
+import ../rules/sets
+import ../rules/tally { Score }
+
+pub var sliders = Settings {}
+
+pub view Counter(score: Score) {
+  <footer class="counter">
+    <div class="score">
+      <strong role="status">"{score.whole} of {sets.count} pictures whole"</strong>
+      <small>
+        "{score.held.with_commas()} home · {score.loose.with_commas()} loose · {score.strays.with_commas()} astray"
+      </small>
+    </div>
+    <p class="hint">
+      "Click a set to tap it. " <b>"Hold and let go"</b> " to thump it, or hold on for a wallop."
+    </p>
+    <div class="sliders">
+      <Slider label="Gravity" level={edit @sliders.gravity}/>
+      <Slider label="Springiness" level={edit @sliders.springiness}/>
+      <Slider label="Cling" level={edit @sliders.cling}/>
+    </div>
+  </footer>
+}
+
+view Slider(label: Str, edit level: Percent) {
+  <label>{label} <input type="range" min="0" max="100" value={edit @level}/></label>
+}
