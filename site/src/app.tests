@@ -1,7 +1,7 @@
 import test_tabs { BrowserTab, wait }
 import ./visiting {
-  color, count_in_row, counts, hold, is_blue, is_brown, is_dark, is_green, is_red, look, open_shop,
-  point_at,
+  color, count_in_row, counts, hold, is_amber, is_blue, is_brown, is_dark, is_green, is_red, look,
+  open_shop, point_at,
 }
 
 with test_tabs
@@ -104,4 +104,20 @@ test "the shop waits while its GPU is away, and loses nothing" {
   expect not tab.is_visible("This page needs WebGPU.")
   look(tab)
   expect counts(tab) == before and is_red(color(tab, 1015, 401))
+}
+
+test "a gauge shows while he winds up, and a word when the thump lands" {
+  set_time_limit(120s)
+  tab = open_shop()
+  point_at(tab, 600, 480)
+  tab.pointer_down()
+  wait(1s)
+  look(tab)
+  expect is_amber(color(tab, 670, 308)) and is_dark(color(tab, 700, 335))
+  expect count_in_row(tab, 690, 346, 4, c => is_amber(c)) == 0
+  tab.pointer_up()
+  wait(400ms)
+  look(tab)
+  expect not is_amber(color(tab, 670, 308))
+  expect count_in_row(tab, 690, 346, 4, c => is_amber(c)) >= 3
 }

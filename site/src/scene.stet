@@ -6,6 +6,7 @@ import shading { Camera2d, black }
 import ./art/brush { paint }
 import ./pictures
 import ./repairman/figure { figure }
+import ./repairman/signals
 import ./shop/room
 import ./shop/spray
 import ./world { World }
@@ -25,6 +26,8 @@ pub fn draw(world: World, canvas: HTMLCanvasElement, view: Camera2d) {
     )
     paint(edit pass, figure(world.repairman, time), pixel_size)
     spray.draw(edit pass, world.wall.grains, world.televisions)
+    bursts = world.bursts.flat_map(burst => burst.shapes())
+    paint(edit pass, bursts + signals.aim(world.repairman, world.televisions), pixel_size)
   })
 }
 

@@ -42,6 +42,7 @@ pub fn is_white(c: TestColor) -> Bool { min(c.r, min(c.g, c.b)) > 170 }
 pub fn is_red(c: TestColor) -> Bool { c.r > 150 and c.r > 2 * c.g and c.r > 2 * c.b }
 pub fn is_green(c: TestColor) -> Bool { c.g > 110 and c.g > c.r + 30 and c.g > c.b + 30 }
 pub fn is_blue(c: TestColor) -> Bool { c.b > 110 and c.b > c.r + 40 and c.b > c.g }
+pub fn is_amber(c: TestColor) -> Bool { c.r > 215 and c.g > 160 and c.b < 70 }
 pub fn is_brown(c: TestColor) -> Bool { c.r > 80 and c.r > c.g + 15 and c.g > c.b + 10 }
 
 pub fn point_at(tab: BrowserTab, x: Int, y: Int) {

@@ -2,7 +2,8 @@
 import shading { Vec2, noise, vec2 }
 import ./controls { Order, target_at }
 import ./programs/listings
-import ./repairman/repairman { Repairman }
+import ./repairman/repairman { Repairman, Target }
+import ./repairman/signals { Burst, burst_ticks }
 import ./rules/home { Home }
 import ./rules/sets
 import ./rules/settings { Settings }
@@ -19,6 +20,7 @@ pub type World {
   pub readonly shelves: Shelves,
   pub readonly televisions: List<Television>,
   pub readonly repairman: Repairman = Repairman.new(),
+  pub readonly bursts: List<Burst> = [],
   ticks: Int = 0,
 }
 
@@ -51,9 +53,17 @@ pub fn World.obey(edit self, order: Order) {
 
 pub fn World.tick(edit self, settings: Settings) {
   @ticks += 1
-  if @repairman.tick(@televisions) is some(blow) { @wall.strike(blow, settings.springiness) }
+  if @repairman.tick(@televisions) is some(blow) { @land(blow, settings) }
+  for edit burst in @bursts { burst.age += 1 }
+  @bursts.retain(burst => burst.age < burst_ticks)
   @shelves.tick(@wall.shocks, settings.springiness)
   for edit television in @televisions { television.tick(@wall.shocks, @shelves, settings) }
   @wall.tick(settings)
   @tallies = tally_sets(@wall)
+}
+
+fn World.land(edit self, blow: Blow, settings: Settings) {
+  @wall.strike(blow, settings.springiness)
+  at = Target { set: blow.set, offset: blow.offset }.place(@televisions)
+  @bursts.push(Burst { at, force: blow.force, facing: @repairman.facing() })
 }

@@ -26,7 +26,6 @@ table strokes_of(letter: u8) -> Str {
   '1'  => "112026"
   '2'  => "01103041420646"
   '-'  => "1333"
-  '!'  => "1013 1616"
   else => ""
 }
 

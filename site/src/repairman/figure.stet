@@ -13,7 +13,7 @@ const ink: u32 = 0x281814
 const bone_length = 58
 
 pub fn figure(man: Repairman, time: F32) -> List<Shape> {
-  facing = F32(-man.side.sign())
+  facing = man.facing()
   stance = Pose { at: man.feet, facing }
   body = Pose {
     at: stance.point(vec2(0, -100 + sin(time * 2) * 1.2)),

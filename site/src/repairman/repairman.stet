@@ -9,7 +9,7 @@ const click_ticks = 12
 const swing_ticks = 4
 const recoil_ticks = 9
 const most_waiting = 3
-pub const shoulder_height = 200
+const shoulder_height = 200
 
 pub data Target { set: SetId, offset: Offset = 0 }
 
@@ -33,6 +33,9 @@ pub type Repairman {
 }
 
 pub fn Repairman.new() -> Repairman { Repairman {} }
+
+// This is 1 when he faces right, and -1 when he faces left.
+pub fn Repairman.facing(self) -> F32 { F32(-@side.sign()) }
 
 // ## Orders
 
@@ -90,7 +93,7 @@ fn Repairman.ride_to(edit self, job: Target, place: Vec2) -> Bool {
   }
 
   reach = 165 - F32(job.offset * @side.sign()) * 0.62
-  way = place + vec2(F32(@side.sign()) * reach, shoulder_height - 14) - @feet
+  way = place + vec2(-@facing() * reach, shoulder_height - 14) - @feet
   @feet += way.normalize_or_zero() * min(way.length() * 0.17, 42)
   @lean = mix(@lean, (reach - 90) * 0.0042 - @effort * 0.25, 0.3)
   way.length() < 40
@@ -98,9 +101,9 @@ fn Repairman.ride_to(edit self, job: Target, place: Vec2) -> Bool {
 
 fn Repairman.move_fist(edit self, place: Vec2) {
   landed = place - vec2(0, 14)
-  raised = vec2(80 + @lean * 130, -240).mix(vec2(25, -310), @effort)
+  raised = vec2(80 + @lean * 130, -240).mix(vec2(58, -312), @effort)
   @fist = match @arm {
-    :free => @fist.mix(@feet + raised * vec2(F32(-@side.sign()), 1), 0.55)
+    :free => @fist.mix(@feet + raised * vec2(@facing(), 1), 0.55)
     :swinging(ticks_left) => @fist.mix(landed, 1 / F32(ticks_left + 1))
     :recoiling(_, _) => landed
   }
