@@ -23,17 +23,32 @@ test "the shop opens with heaps in its sets, on shelves that sag" {
 }
 
 test "a few good thumps raise the newsreader's red jacket out of the dunes" {
-  set_time_limit(120s)
+  set_time_limit(240s)
   tab = open_shop()
   look(tab)
   expect count_in_row(tab, 522, 510, 7, c => is_red(c)) == 0
-  for _ in 0..6 {
+  for _ in 0..4 {
     hold(tab, 600, 480, 900ms)
     wait(700ms)
   }
 
   look(tab)
   expect count_in_row(tab, 522, 510, 7, c => is_red(c)) >= 7
+  expect is_amber(color(tab, 746, 491))  // This is the pilot light.
+
+  // A few more finish the picture, which starts to play.
+  while not tab.is_visible("1 of 12 pictures whole") {
+    hold(tab, 600, 480, 900ms)
+    wait(700ms)
+  }
+
+  wait(1s)
+  look(tab)
+  expect is_green(color(tab, 746, 491))
+  hair = List.filled_by(12, k => color(tab, 526 + k * 6, 425))
+  wait(700ms)
+  look(tab)
+  expect List.filled_by(12, k => color(tab, 526 + k * 6, 425)) != hair
 }
 
 test "the repairman, in his blue apron, rides to the set that's pointed at" {

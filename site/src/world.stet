@@ -25,11 +25,11 @@ pub type World {
 }
 
 pub fn World.new() -> World {
-  pictures = listings.programs().map(program => program.colors())
-  wall = Wall.new(pictures.flat_map(colors => colors), home => starts_held(home))
+  programs = listings.programs()
+  wall = Wall.new(programs.flat_map(program => program.colors()), home => starts_held(home))
   (shelves, models) = (Shelves.new(), cabinets())
   televisions =
-    List.filled_by(sets.count, set => Television.new(set, models[set], pictures[set], shelves))
+    List.filled_by(sets.count, set => Television.new(set, models[set], programs[set], shelves))
   World { tallies: tally_sets(wall), wall, shelves, televisions }
 }
 
@@ -59,7 +59,17 @@ pub fn World.tick(edit self, settings: Settings) {
   @shelves.tick(@wall.shocks, settings.springiness)
   for edit television in @televisions { television.tick(@wall.shocks, @shelves, settings) }
   @wall.tick(settings)
-  @tallies = tally_sets(@wall)
+  @take_stock()
+}
+
+fn World.take_stock(edit self) {
+  before = replace(edit @tallies, tally_sets(@wall))
+  for set, tally in @tallies {
+    @televisions[set].play(tally)
+    if tally.is_whole() and not before[set].is_whole() { @repairman.admire() }
+  }
+
+  if @tallies.all(tally => tally.is_whole()) { @repairman.admire() }
 }
 
 fn World.land(edit self, blow: Blow, settings: Settings) {

@@ -1,6 +1,7 @@
 // The films, and the light entertainment.
 import ../art/shapes { Shape, bowl, box, disc, line, oval, peak, placed }
 import ./program { Program }
+import ./sway { bobbing, rocking }
 
 pub fn western() -> Program {
   ink: u32 = 0x2c0c20
@@ -30,7 +31,11 @@ pub fn western() -> Program {
     box(-1, -14, 4, 6, ink).rounded(1),
     bowl(-1, -15, 11, 3.6, ink),
   ]
-  Program { title: "the western", scenery: desert + placed(55, 31, cactus) + placed(29, 31, rider) }
+  Program {
+    title: "the western",
+    sways: [rocking(29, 28, 23, 6.5, 0.07), bobbing(29, 42, 12, 13, 1, 0)],
+    scenery: desert + placed(55, 31, cactus) + placed(29, 31, rider),
+  }
 }
 
 fn tower(x: F32, floors: Int) -> List<Shape> {
@@ -59,7 +64,11 @@ pub fn monster() -> Program {
     line(24, 28, 32, 29, 3, 0x48b830),
   ]
   city = List.filled_by(7, k => tower(F32(k * 9 + 5), 2 + k / 3 + k % 2)).flat_map(parts => parts)
-  Program { title: "the monster movie", scenery: night + spines + beast + city }
+  Program {
+    title: "the monster movie",
+    sways: [rocking(22, 16, 19, 2.4, 0.12), bobbing(52, 20, 12, 11, 1, 0.8)],
+    scenery: night + spines + beast + city,
+  }
 }
 
 pub fn cartoon() -> Program {
@@ -82,7 +91,11 @@ pub fn cartoon() -> Program {
     peak(26, 39, 8, 9, 0x2060f0).turned(1.57),
     peak(34, 39, 8, 9, 0x2060f0).turned(-1.57),
   ]
-  Program { title: "the cartoon", scenery: rings + duck }
+  Program {
+    title: "the cartoon",
+    sways: [rocking(32, 24, 28, 3.4, 0.16), bobbing(34, 32, 8, 10, 0, 1.1)],
+    scenery: rings + duck,
+  }
 }
 
 pub fn ballet() -> Program {
@@ -114,5 +127,9 @@ pub fn ballet() -> Program {
     disc(0, -12, 5, 0x602818),
     disc(0, -10.4, 4.6, skin),
   ]
-  Program { title: "the ballet", scenery: stage + curtains + swags + placed(32, 27, dancer) }
+  Program {
+    title: "the ballet",
+    sways: [bobbing(32, 22, 21, 3, 0, 1.3), bobbing(21, 33, 9, 1.5, 0, 2)],
+    scenery: stage + curtains + swags + placed(32, 27, dancer),
+  }
 }

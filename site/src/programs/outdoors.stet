@@ -3,6 +3,7 @@ import shading { random, vec2 }
 import ../art/lettering { lettering }
 import ../art/shapes { Pose, Shape, box, disc, dome, line, oval, peak, placed }
 import ./program { Program }
+import ./sway { bobbing, rocking }
 
 fn footballer(shirt: u32, skin: u32, kick: F32) -> List<Shape> {
   [
@@ -43,6 +44,7 @@ pub fn football() -> Program {
   )
   Program {
     title: "the football",
+    sways: [bobbing(30, 35, 13, 3.6, 3, -1.4), rocking(14, 31, 15, 3.6, -0.16)],
     scenery: stripes
       + markings
       + crowd
@@ -87,6 +89,7 @@ pub fn reef() -> Program {
     List.filled_by(3, k => disc(F32(50 + k * 3), F32(17 - k * 6), F32(2 + k), 0xe8ffff).ring(0.9))
   Program {
     title: "the nature film",
+    sways: [bobbing(31, 21, 28, 1.3, 2, 1.6), bobbing(18, 21, 10, 7, 0, 1.3)],
     scenery: water + bubbles + coral + placed(33, 21, clownfish()),
   }
 }
@@ -116,6 +119,7 @@ pub fn moon_shot() -> Program {
   flight = Pose { at: vec2(33, 20), angle: 0.75 }
   Program {
     title: "the moon shot",
+    sways: [bobbing(31, 22, 28, 1.5, 1.4, -1.4), bobbing(18, 36, 10, 19, -0.9, 0.9)],
     scenery: [box(32, 24, 64, 48, 0x1c1458).down_to(0x682890)]
       + stars
       + worlds
@@ -144,5 +148,9 @@ pub fn regatta() -> Program {
     box(28, 38.5, 22, 5, 0xc82030).tapered(1.45),
   ]
   waves = List.filled_by(9, k => dome(F32(k * 8), F32(42 + k % 2 * 4), 7, 3, 0xd8f8ff).ring(1))
-  Program { title: "the regatta", scenery: day[..] + yacht + waves }
+  Program {
+    title: "the regatta",
+    sways: [rocking(28, 26, 30, 1.5, 0.09), bobbing(32, 78, 52, 2, 4, 0)],
+    scenery: day[..] + yacht + waves,
+  }
 }

@@ -2,9 +2,10 @@
 import shading { black, random, vec2 }
 import ../art/shapes { Shape }
 import ../rules/screen
+import ./sway { Sway }
 
 // The scenery is painted in order, on a picture that's 64 by 48 with y running down.
-pub data Program { title: Text, scenery: List<Shape> }
+pub data Program { title: Text, sways: [Sway; 2], scenery: List<Shape> }
 
 // The colors of its grains, in rows from the bottom up. Each is a little lighter or darker than the
 // next, as sand is.
@@ -29,7 +30,12 @@ pub fn Program.colors(self) -> List<u32> {
 }
 
 test "the top left of the scenery colors the first grain of the last row" {
-  colors = Program { title: "", scenery: [shapes.box(0, 0, 8, 8, 0xff0000)] }.colors()
+  colors = Program {
+    title: "",
+    sways: [sway.rocking(0, 0, 1, 0, 0); 2],
+    scenery: [shapes.box(0, 0, 8, 8, 0xff0000)],
+  }.colors()
+
   expect colors[47 * 64] & 0xffffff is 0xe0..=0xff
   expect colors[0] & 0xffffff == 0 and colors[47 * 64 + 63] & 0xffffff == 0
 }

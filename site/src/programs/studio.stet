@@ -2,6 +2,7 @@
 import ../art/lettering { lettering }
 import ../art/shapes { Shape, bowl, box, disc, dome, line, oval, peak, placed }
 import ./program { Program }
+import ./sway { bobbing, rocking }
 
 // A smiling face around (0, 0), 13 wide and 16 high.
 fn face(skin: u32, shadow: u32) -> List<Shape> {
@@ -48,6 +49,7 @@ pub fn news() -> Program {
   ]
   Program {
     title: "the news",
+    sways: [rocking(22, 18, 17, 2.1, 0.1), bobbing(22, 21, 4, 13, 0, 0.7)],
     scenery: [box(32, 24, 64, 48, 0x142a86).down_to(0x3a86e0)]
       + placed(49, 17, globe)
       + placed(22, 15, newsreader)
@@ -91,7 +93,11 @@ pub fn cooking() -> Program {
     oval(6, 38, 4, 1.6, 0x2c9a38),
     peak(19, 43, 4, 14, 0xff9420).turned(1.5),
   ]
-  Program { title: "the cooking show", scenery: tiles + placed(19, 21, chef) + stove }
+  Program {
+    title: "the cooking show",
+    sways: [bobbing(41, 29, 9, 6, 1.4, 0), bobbing(51, 11, 15, 1.7, 2.4, 1)],
+    scenery: tiles + placed(19, 21, chef) + stove,
+  }
 }
 
 pub fn weather() -> Program {
@@ -125,6 +131,7 @@ pub fn weather() -> Program {
   ] + placed(0, -3, face(0x9a5c34, 0x7c4626))
   Program {
     title: "the weather",
+    sways: [rocking(11, 11, 16, 1.2, 0.25), bobbing(41, 9, 14, 1.6, 1.8, 0)],
     scenery: map
       + placed(11, 11, sun)
       + placed(41, 9, cloud)
@@ -148,5 +155,9 @@ pub fn test_card() -> Program {
     box(32, 22, 1.4, 29, 0xffffff),
     disc(32, 22, 7, 0xf02828),
   ]
-  Program { title: "the test card", scenery: bars + grays + target }
+  Program {
+    title: "the test card",
+    sways: [rocking(32, 22, 16, 1.4, 0.25), bobbing(32, 22, 7, 2.8, 0, 1)],
+    scenery: bars + grays + target,
+  }
 }

@@ -6,6 +6,7 @@ import ./repairman { Repairman }
 
 const skin: u32 = 0xf8c8a0
 const flush: u32 = 0xe8907c
+const lips: u32 = 0x802828
 const shirt: u32 = 0xf8f2e4
 const apron: u32 = 0x3c6ca8
 const whiskers: u32 = 0xf4f4f0
@@ -21,14 +22,20 @@ pub fn figure(man: Repairman, time: F32) -> List<Shape> {
     facing,
   }
 
-  head = Pose { at: body.point(vec2(4, -146)), angle: man.lean * facing * 0.5, facing }
-  rail = stance.point(vec2(-33, -112))
+  head = Pose {
+    at: body.point(vec2(4, -146)),
+    angle: (man.lean * 0.5 - man.pride * 0.2) * facing,
+    facing,
+  }
+
+  // One hand holds the ladder, until he hooks both thumbs in his apron.
+  spare_hand = stance.point(vec2(-33, -112).mix(vec2(-22, -174), man.pride))
   ladder(man.feet.x)
-    + arm(body.point(vec2(-24, -94)), rail, facing, 20)
     + stance.place(legs)
     + body.place(torso)
+    + arm(body.point(vec2(-28, -94)), spare_hand, facing, 22)
     + head.place(skull + expression(man, time))
-    + arm(body.point(vec2(24, -94)), man.fist, facing, 29 + man.effort * 9)
+    + arm(body.point(vec2(24, -94)), man.fist, facing, 29 + man.effort * 9 - man.pride * 7)
 }
 
 fn ladder(x: F32) -> List<Shape> {
@@ -94,23 +101,26 @@ const skull: List<Shape> = outlined([
     line(-42, 2, -23, -12, 4, 0xf8b820),
   ]
 
+// When he's proud he shuts his eyes, and a smile lifts the ends of his mustache.
 fn expression(man: Repairman, time: F32) -> List<Shape> {
   alarm = smoothstep(0, 0.3, man.wince)
-  (brow_y, frown) = (-17 - alarm * 6 + man.effort * 3, man.effort * 0.55 - alarm * 0.3)
-  is_blinking = fract(time * 0.27) > 0.965
-  eye(-5, is_blinking)
-    + eye(19, is_blinking)
-    + [
-      oval(-6, brow_y, 19, 7, whiskers).turned(frown),
-      oval(20, brow_y, 18, 7, whiskers).turned(-frown),
-      disc(-13, 12, 12, flush).blurred(4).faded(0.5 + man.effort * 0.5),
-      oval(9, 25, 11, 3 + alarm * 11, 0x802828),
-    ]
-    + outlined(
-      [oval(-2, 18, 25, 11, whiskers).turned(-0.3), oval(20, 18, 23, 11, whiskers).turned(0.3)],
-      1,
-    )
-    + [oval(9, 8, 15, 14, flush).beveled(4)]
+  brow_y = -17 - alarm * 6 - man.pride * 4 + man.effort * 3
+  frown = man.effort * 0.55 - max(alarm, man.pride) * 0.3
+  droop = 0.3 - man.pride * 0.5
+  is_shut = man.pride > 0.5 or fract(time * 0.27) > 0.965
+  features = [
+    oval(-6, brow_y, 19, 7, whiskers).turned(frown),
+    oval(20, brow_y, 18, 7, whiskers).turned(-frown),
+    disc(-15, 10, 12, flush).blurred(4).faded(0.5 + max(man.effort, man.pride) * 0.5),
+    oval(9, 25, 11, 3 + alarm * 11, lips).faded(1 - man.pride),
+    bowl(9, 20, 22, 16, lips).ring(2.6).faded(man.pride),
+  ]
+  mustache = [
+    oval(-2, 16 + droop * 7, 25, 11, whiskers).turned(-droop),
+    oval(20, 16 + droop * 7, 23, 11, whiskers).turned(droop),
+  ]
+  nose = oval(9, 8, 15, 14, flush).beveled(4)
+  eye(-5, is_shut) + eye(19, is_shut) + features + outlined(mustache, 1) + [nose]
 }
 
 fn eye(x: F32, is_shut: Bool) -> List<Shape> {

@@ -18,7 +18,7 @@ pub fn Target.place(self, televisions: [Television]) -> Vec2 { televisions[@set]
 type Arm = free | swinging(ticks_left: Int) | recoiling(on: Target, ticks_left: Int)
 
 // `blows` are those that he's been asked for and hasn't yet landed. He stands on `side` of a set.
-// `effort` and `wince` run from 0 to 1.
+// `effort`, `wince` and `pride` run from 0 to 1.
 pub type Repairman {
   pub readonly target: Target = Target { set: 5, offset: -70 },
   pub readonly side: Side = :left,
@@ -27,6 +27,8 @@ pub type Repairman {
   pub readonly lean: F32 = 0,
   pub readonly effort: F32 = 0,
   pub readonly wince: F32 = 0,
+  pub readonly pride: F32 = 0,
+  admiring_ticks: Int = 0,
   wound_ticks: Int? = none,
   blows: List<Blow> = [],
   arm: Arm = :free,
@@ -62,6 +64,9 @@ pub fn Repairman.strike(edit self, force: Force) {
 
 pub fn Repairman.relax(edit self) { @wound_ticks = none }
 
+// He takes a moment to enjoy his work, unless he's given more.
+pub fn Repairman.admire(edit self) { @admiring_ticks = 150 }
+
 pub fn Repairman.is_busy(self) -> Bool {
   @wound_ticks is not none or not @blows.is_empty() or @arm != :free
 }
@@ -74,9 +79,16 @@ pub fn Repairman.tick(edit self, televisions: [Television]) -> Blow? {
   job = @job()
   has_arrived = @ride_to(job, job.place(televisions))
   @move_fist(job.place(televisions))
+  @change_mood()
+  @swing(has_arrived)
+}
+
+fn Repairman.change_mood(edit self) {
   @effort = mix(@effort, F32(@force() else 0) / most_force, 0.25)
   @wince = max(@wince - 0.008, 0)
-  @swing(has_arrived)
+  @admiring_ticks = max(@admiring_ticks - 1, 0)
+  is_proud = @admiring_ticks > 0 and @wince == 0 and not @is_busy()
+  @pride = mix(@pride, if is_proud { 1 } else { 0 }, 0.12)
 }
 
 // He finishes the blows that he's been asked for before he follows the pointer again.
@@ -95,13 +107,13 @@ fn Repairman.ride_to(edit self, job: Target, place: Vec2) -> Bool {
   reach = 165 - F32(job.offset * @side.sign()) * 0.62
   way = place + vec2(-@facing() * reach, shoulder_height - 14) - @feet
   @feet += way.normalize_or_zero() * min(way.length() * 0.17, 42)
-  @lean = mix(@lean, (reach - 90) * 0.0042 - @effort * 0.25, 0.3)
+  @lean = mix(@lean, mix((reach - 90) * 0.0042 - @effort * 0.25, -0.09, @pride), 0.3)
   way.length() < 40
 }
 
 fn Repairman.move_fist(edit self, place: Vec2) {
   landed = place - vec2(0, 14)
-  raised = vec2(80 + @lean * 130, -240).mix(vec2(58, -312), @effort)
+  raised = vec2(80 + @lean * 130, -240).mix(vec2(58, -312), @effort).mix(vec2(16, -176), @pride)
   @fist = match @arm {
     :free => @fist.mix(@feet + raised * vec2(@facing(), 1), 0.55)
     :swinging(ticks_left) => @fist.mix(landed, 1 / F32(ticks_left + 1))
@@ -114,7 +126,7 @@ fn Repairman.swing(edit self, has_arrived: Bool) -> Blow? {
     :free => if has_arrived and not @blows.is_empty() { @arm = :swinging(swing_ticks) }
     :swinging(0) => {
       @arm = :recoiling(@job(), recoil_ticks)
-      if heft_of(@blows[0].force) == :wallop { @wince = 1 }
+      if heft_of(@blows[0].force) == :wallop { (@wince, @admiring_ticks) = (1, 0) }
       return @blows.remove(0)
     }
     :swinging(ticks_left) => @arm = :swinging(ticks_left - 1)

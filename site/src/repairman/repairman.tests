@@ -1,3 +1,4 @@
+import ../programs/studio { test_card }
 import ../shop/cabinets { cabinets }
 import ../shop/shelves { Shelves }
 
@@ -5,7 +6,7 @@ import ../shop/shelves { Shelves }
 fn Repairman.work(edit self, ticks: Int) -> List<Blow> {
   models = cabinets()
   televisions =
-    List.filled_by(12, set => Television.new(set, models[set], [0xffffff], Shelves.new()))
+    List.filled_by(12, set => Television.new(set, models[set], test_card(), Shelves.new()))
   var landed = List<Blow>()
   for _ in 0..ticks {
     if @tick(televisions) is some(blow) { landed.push(blow) }

@@ -8,14 +8,14 @@ import ../shop/television { Television }
 import ./repairman { Repairman }
 
 table word_for(heft: Heft) -> Str {
-  :tap => "TAP"
-  :thump => "THUMP"
+  :tap    => "TAP"
+  :thump  => "THUMP"
   :wallop => "WALLOP"
 }
 
 table color_of(heft: Heft) -> u32 {
-  :tap => 0x70e070
-  :thump => 0xffc828
+  :tap    => 0x70e070
+  :thump  => 0xffc828
   :wallop => 0xff4030
 }
 
@@ -33,9 +33,13 @@ fn gauge(force: Force) -> List<Shape> {
   case = outlined([dome(0, 0, 128, 120, 0x30241c), box(0, 11, 128, 28, 0x30241c).rounded(6)])
   scale = List.filled_by(17, k => {
     mark = least_force + k * 5
-    stroke(needle(mark) * 42, needle(mark) * 52, 5.5, color_of(heft_of(mark))).faded(if mark <= force { 1 } else { 0.14 })
+    stroke(needle(mark) * 42, needle(mark) * 52, 5.5, color_of(heft_of(mark)))
+      .faded(if mark <= force { 1 } else { 0.14 })
   })
-  case + scale + [stroke(vec2(0, -3), needle(force) * 46, 3, 0xffffff), disc(0, -3, 11, 0xe0b458)]
+
+  case
+    + scale
+    + [stroke(vec2(0, -3), needle(force) * 46, 3, 0xffffff), disc(0, -3, 11, 0xe0b458)]
     + lettering(word_for(heft), 0, 13, 13, 2.6, color_of(heft))
 }
 
@@ -53,13 +57,16 @@ pub fn Burst.shapes(self) -> List<Shape> {
   spread = 1 - (1 - done).powi(5)
   rays = List.filled_by(7, k => {
     way = direction(F32(k) * -0.46 - 0.19)
-    stroke(way * (30 + spread * 55), way * (50 + spread * 42), 5, 0xfff0c0).faded(smoothstep(0.45, 0.15, done))
+    stroke(way * (30 + spread * 55), way * (50 + spread * 42), 5, 0xfff0c0)
+      .faded(smoothstep(0.45, 0.15, done))
   })
+
   word = outlined(lettering(word_for(heft), 0, 0, 28, 7.5, color_of(heft)), 3.5)
   float = Pose {
     at: @at + vec2(@facing * (30 + size * 85), -14 - spread * 22),
     angle: @facing * -0.12,
     scale: size * max((0.4 + spread * 0.6) * smoothstep(1, 0.8, done), 0.01),
   }
+
   Pose { at: @at, scale: size }.place(rays) + float.place(word)
 }

@@ -2,6 +2,7 @@
 import shading { Rgb, Rgba, Vec2, black, vec2 }
 import ../art/shapes { Pose, Shape, box, disc }
 import ../pictures { tile_of }
+import ../programs/program { Program }
 import ../rules/jolt { spot_under }
 import ../rules/screen { Point }
 import ../rules/sets { SetId }
@@ -26,19 +27,25 @@ fn Foot.tick(edit self, felt: F32, settings: Settings) {
 pub type Television {
   pub readonly set: SetId,
   pub readonly pose: Pose = Pose { at: Vec2.zero() },
+  pub readonly program: Program,
   cabinet: Cabinet,
   glow: Rgb,
   left_foot: Foot = Foot {},
   right_foot: Foot = Foot {},
   flicker: F32 = 0,
+  playing: F32 = 0,
 }
 
-// `colors` are those of its picture.
-pub fn Television.new(set: SetId, cabinet: Cabinet, colors: [u32], shelves: Shelves) -> Television {
+pub fn Television.new(
+  set: SetId,
+  cabinet: Cabinet,
+  program: Program,
+  shelves: Shelves,
+) -> Television {
   var sum = black
-  for color in colors { sum += Rgba.from_packed(color).rgb() }
+  for color in program.colors() { sum += Rgba.from_packed(color).rgb() }
 
-  var television = Television { set, cabinet, glow: sum / max(sum.r, max(sum.g, sum.b)) }
+  var television = Television { set, program, cabinet, glow: sum / max(sum.r, max(sum.g, sum.b)) }
   television.stand_on(shelves)
   television
 }
@@ -49,6 +56,10 @@ pub fn Television.tick(edit self, shocks: [Shock], shelves: Shelves, settings: S
   @right_foot.tick(right, settings)
   @flicker = max(@flicker * 0.9, max(left, right))
   @stand_on(shelves)
+}
+
+pub fn Television.play(edit self, tally: Tally) {
+  @playing = if tally.is_whole() { min(@playing + 0.02, 1) } else { 0 }
 }
 
 // The hardest wallop comes to 1.
@@ -115,5 +126,7 @@ pub fn Television.tube(self) -> Tube {
     corner: glass.corner,
     tile: tile_of(@set),
     flicker: @flicker,
+    playing: @playing,
+    sways: @program.sways,
   }
 }
