@@ -12,6 +12,9 @@ const cells_across = sets.per_shelf * screen.columns
 const cells_down = sets.shelf_count * screen.rows
 const all_cells = Camera2d { top_left: Vec2.zero(), size: vec2(cells_across, cells_down) }
 
+// A loose grain is drawn this far inside its tile at least, so that none of it is in the next.
+const inset = screen.cell * 2 / 3
+
 // The column and row of a set's tile.
 pub fn tile_of(set: SetId) -> Vec2 { vec2(F32(sets.slot_of(set)), F32(sets.shelf_of(set))) }
 
@@ -34,7 +37,8 @@ fn words_of(grains: [Grain]) -> Words {
       words.cells[cell] = (grain.color & 0xffffff) | (u32(glint + 1) << 24)
     } else if grain.state is not :crossing(_, _) {
       at = grain.at()
-      (x, y) = (left * screen.cell + at.x, bottom * screen.cell - 1 - at.y)
+      x = left * screen.cell + at.x.clamp(inset, screen.width - inset)
+      y = bottom * screen.cell - at.y.clamp(inset, screen.height - inset)
       words.loose_places.push((u32(x) << 16) | u32(y))
       words.loose_colors.push(grain.color)
     }
