@@ -141,12 +141,12 @@ fn scatter(at: Point, cells: Size, edit dice: Dice) -> Point {
 }
 
 // A leap that's high enough to reach home does the most for a grain's aim, so pictures tend to rise
-// from the bottom up.
+// from the bottom up. A good aim improves faster, so that the last few grains don't dawdle.
 fn Grain.leap(edit self, jolt: Jolt, pull: Pull, edit dice: Dice) {
   var peak = jolt.blind_peak(@set, @at(), pull, edit dice)
   if jolt.is_direct {
     gain = jolt.kick() / (if peak.y >= @home.point().y { 7000 } else { 15_000 })
-    @aim = min(@aim + 1 + dice.between(gain / 2, gain + 1), perfect_aim)
+    @aim = min(@aim + 1 + @aim / 8 * 2 + dice.between(gain / 2, gain + 1), perfect_aim)
     peak = steer(peak, @home.point(), @aim)
   }
 
