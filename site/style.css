@@ -61,7 +61,7 @@ canvas {
   color: var(--brass);
 }
 
-.score small, .hint, .sliders label {
+.score small, .hint, .counter label {
   font-size: 0.8rem;
   color: inherit;
 }
@@ -88,4 +88,11 @@ canvas {
   width: 100%;
   min-width: 0;
   accent-color: var(--brass);
+}
+
+.switches {
+  display: flex;
+  align-items: center;
+  gap: 0.9rem;
+  white-space: nowrap;
 }

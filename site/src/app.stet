@@ -82,7 +82,7 @@ view Page() {
       on.pointerup={@orders.push(:let_fly)}
       on.pointercancel={@orders.push(:relax)}
     ></canvas>
-    <Counter score={@score}/>
+    <Counter score={@score} on.order={@orders.push(value)}/>
     if @has_gpu == false { <p class="no-gpu">"This page needs WebGPU."</p> }
   </main>
 }

@@ -136,3 +136,11 @@ test "a gauge shows while he winds up, and a word when the thump lands" {
   expect not is_amber(color(tab, 670, 308))
   expect count_in_row(tab, 690, 346, 4, c => is_amber(c)) >= 3
 }
+
+test "he sets to work by himself, unless that's switched off" {
+  set_time_limit(120s)
+  (busy, idle) = (open_shop(works_alone: true), open_shop())
+  before = counts(idle)
+  wait(5s)
+  expect counts(busy)[0] > before[0] and counts(idle) == before
+}

@@ -6,7 +6,7 @@ import ./rules/shock { widest_offset }
 import ./shop/shelves { resting_top }
 
 // A place that's pointed at is in the shop's units.
-pub type Order = point(Vec2) | wind_up | let_fly | relax
+pub type Order = point(Vec2) | wind_up | let_fly | relax | work_alone(Bool)
 
 // The set that a place belongs to. A plank goes with the sets that stand on it.
 pub fn target_at(place: Vec2) -> Target {

@@ -3,6 +3,7 @@ import shading { Vec2, noise, vec2 }
 import ./controls { Order, target_at }
 import ./programs/listings
 import ./repairman/repairman { Repairman, Target }
+import ./repairman/rounds { Rounds }
 import ./repairman/signals { Burst, burst_ticks }
 import ./rules/home { Home }
 import ./rules/sets
@@ -21,6 +22,8 @@ pub type World {
   pub readonly televisions: List<Television>,
   pub readonly repairman: Repairman = Repairman.new(),
   pub readonly bursts: List<Burst> = [],
+  rounds: Rounds = Rounds.new(),
+  works_alone: Bool = true,
   ticks: Int = 0,
 }
 
@@ -43,16 +46,22 @@ fn starts_held(home: Home) -> Bool {
 pub fn World.time(self) -> F32 { F32(@ticks % 216_000) / 60 }
 
 pub fn World.obey(edit self, order: Order) {
+  @rounds.interrupt(edit @repairman)
   match order {
     :point(place) => @repairman.aim_at(target_at(place))
     :wind_up => @repairman.wind_up()
     :let_fly => @repairman.let_fly()
     :relax => @repairman.relax()
+    :work_alone(is_allowed) => {
+      @works_alone = is_allowed
+      @rounds.resume()
+    }
   }
 }
 
 pub fn World.tick(edit self, settings: Settings) {
   @ticks += 1
+  if @works_alone { @rounds.tick(edit @repairman, @tallies) }
   if @repairman.tick(@televisions) is some(blow) { @land(blow, settings) }
   for edit burst in @bursts { burst.age += 1 }
   @bursts.retain(burst => burst.age < burst_ticks)

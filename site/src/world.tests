@@ -6,6 +6,7 @@ fn World.run(edit self, ticks: Int) {
 
 test "he's proud for a moment when a picture comes whole, and not before" {
   var world = World.new()
+  world.obey(:work_alone(false))
   while score_of(world.tallies).whole == 0 {
     expect world.repairman.pride == 0
     world.repairman.strike(60)
@@ -16,4 +17,38 @@ test "he's proud for a moment when a picture comes whole, and not before" {
   expect world.repairman.pride > 0.9
   world.run(200)
   expect world.repairman.pride < 0.1
+}
+
+fn World.seconds_to_mend(edit self, settings: Settings) -> Int {
+  start = @ticks
+  while score_of(@tallies).whole < sets.count and @ticks - start < 60 * 600 { @tick(settings) }
+  (@ticks - start) / 60
+}
+
+test "left alone, he mends the whole wall in minutes, and then gives it one more for luck" {
+  set_time_limit(240s)
+  var world = World.new()
+  expect world.seconds_to_mend(Settings {}) < 360
+  world.run(1100)
+  expect score_of(world.tallies).whole == 12 and world.repairman.pride > 0.99
+  world.run(400)
+  expect score_of(world.tallies).strays > 500
+}
+
+test "he drops his own wind-up when a person points, and waits for them" {
+  var world = World.new()
+  world.run(140)
+  expect world.repairman.force() is not none
+  before = world.tallies
+  world.obey(:point(vec2(100, 100)))
+  world.run(590)
+  expect world.tallies == before and world.repairman.target.set == 0
+}
+
+test "he never lets fly for a person who's still holding" {
+  var world = World.new()
+  before = world.tallies
+  world.obey(:wind_up)
+  world.run(900)
+  expect world.tallies == before and world.repairman.force() == 100
 }

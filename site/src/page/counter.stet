@@ -1,11 +1,14 @@
 // The counter under the picture, which has the sliders and the count of what's mended.
+import ../controls { Order }
 import ../rules/settings { Percent, Settings }
 import ../rules/sets
 import ../rules/tally { Score }
 
 pub var sliders = Settings {}
 
-pub view Counter(score: Score) {
+pub view Counter(score: Score, on.order: Order) {
+  var works_alone = true
+
   <footer class="counter">
     <div class="score">
       <strong role="status">"{score.whole} of {sets.count} pictures whole"</strong>
@@ -21,9 +24,19 @@ pub view Counter(score: Score) {
       <Slider label="Springiness" level={edit @sliders.springiness}/>
       <Slider label="Cling" level={edit @sliders.cling}/>
     </div>
+    <div class="switches">
+      <Switch label="Works alone" is_on={edit @works_alone} on.flip={on.order(:work_alone(value))}/>
+    </div>
   </footer>
 }
 
 view Slider(label: Str, edit level: Percent) {
   <label>{label} <input type="range" min="0" max="100" value={edit @level}/></label>
+}
+
+view Switch(label: Str, edit is_on: Bool, on.flip: Bool) {
+  <label>
+    <input type="checkbox" role="switch" checked={edit @is_on} on.change={on.flip(checked)}/>
+    {label}
+  </label>
 }

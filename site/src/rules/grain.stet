@@ -197,10 +197,11 @@ fn Grain.catches_at(self, at: Point, cling: Percent) -> Bool {
   not @is_stray() and at.is_within(reach_of(cling), @home.point())
 }
 
+// It remembers some of the way, in case it's shaken free again.
 fn Grain.take_hold(edit self) {
   proved require not @is_stray()
 
-  (@state, @aim) = (:held(glint_ticks), 0)
+  (@state, @aim) = (:held(glint_ticks), perfect_aim / 3)
 }
 
 fn Grain.rise(edit self, leap: Leap, settings: Settings) {

@@ -1,0 +1,90 @@
+// What the repairman does when he's left alone. He starts out heavy-handed, learns patience as he
+// goes, and when all is mended can't resist one more for luck.
+import ../rules/dice { Dice }
+import ../rules/screen
+import ../rules/sets { SetId }
+import ../rules/shock { Force, hardest_tap, most_force }
+import ../rules/tally { Tally }
+import ./repairman { Repairman, Target }
+
+// These are in ticks.
+const opening_wait = 120
+const wait_for_person = 600
+const wait_for_grains = 45
+const wait_when_done = 1200
+
+const route: [SetId; sets.count] = [5, 4, 0, 1, 2, 3, 7, 6, 10, 11, 9, 8]
+const most_blows_per_visit = 12
+
+// After this many hard blows he only taps, and tapping always works in the end. With a third of
+// them left he loses his temper, which is usually as he gets to the football.
+const full_temper = 36
+const breaking_point = 12
+
+// `planned` is the force that he's winding up to.
+pub type Rounds {
+  wait_ticks: Int = opening_wait,
+  planned: Force? = none,
+  temper: Int = full_temper,
+  blows_here: Int = 0,
+  is_done: Bool = false,
+  dice: Dice = Dice.new(1, 0),
+}
+
+pub fn Rounds.new() -> Rounds { Rounds {} }
+
+// A person has taken over, so he drops what he was about to do.
+pub fn Rounds.interrupt(edit self, edit man: Repairman) {
+  if @planned.take() is not none { man.relax() }
+  (@wait_ticks, @is_done) = (wait_for_person, false)
+}
+
+pub fn Rounds.resume(edit self) { @wait_ticks = 0 }
+
+pub fn Rounds.tick(edit self, edit man: Repairman, tallies: [Tally]) {
+  if @planned is some(force) {
+    if (man.force() else force) < force { return }
+    man.strike(force)
+    (@planned, @wait_ticks) = (none, wait_for_grains)
+  } else if man.is_busy() {
+    return
+  } else if @wait_ticks > 0 {
+    @wait_ticks -= 1
+  } else {
+    @start_job(edit man, tallies)
+  }
+}
+
+fn Rounds.start_job(edit self, edit man: Repairman, tallies: [Tally]) {
+  if @next_job(man.target.set, tallies) is some(set) {
+    if man.pride < 0.3 { @plan(edit man, set, @choose_force(tallies[set])) }
+  } else if @is_done {
+    (@is_done, @temper) = (false, breaking_point)
+    @plan(edit man, @dice.between(0, sets.count - 1), most_force)
+  } else {
+    (@is_done, @wait_ticks) = (true, wait_when_done)
+  }
+}
+
+// He stays at a set until it's tidy or has had its turn, and then takes the next on his route.
+fn Rounds.next_job(edit self, from: SetId, tallies: [Tally]) -> SetId? {
+  @blows_here += 1
+  if tallies[from].loose() > 0 and @blows_here < most_blows_per_visit { return from }
+  @blows_here = 0
+  next = (route.find(from) else panic("the route takes in every set")) + 1
+  (route[next..] + route[..next]).first_where(set => tallies[set].loose() > 0)
+}
+
+// A set that's half mended only gets taps.
+fn Rounds.choose_force(edit self, tally: Tally) -> Force {
+  if @temper == 0 or tally.loose() < screen.cell_count / 2 { return hardest_tap }
+  @temper -= 1
+  if @temper == breaking_point { 92 } else { @dice.between(48, 60) }
+}
+
+// He keeps to one side of a set, so as not to ride back and forth in front of it.
+fn Rounds.plan(edit self, edit man: Repairman, set: SetId, force: Force) {
+  man.aim_at(Target { set, offset: man.side.sign() * @dice.between(-10, 60) })
+  man.wind_up()
+  @planned = force
+}
