@@ -144,3 +144,16 @@ test "he sets to work by himself, unless that's switched off" {
   wait(5s)
   expect counts(busy)[0] > before[0] and counts(idle) == before
 }
+
+test "the cat sleeps through a tap, and opens her green eyes for a thump" {
+  set_time_limit(120s)
+  tab = open_shop()
+  hold(tab, 950, 760, 100ms)
+  wait(1200ms)
+  look(tab)
+  expect is_brown(color(tab, 1232, 858)) and count_in_row(tab, 1190, 808, 4, c => is_green(c)) == 0
+  hold(tab, 950, 760, 900ms)
+  wait(1200ms)
+  look(tab)
+  expect count_in_row(tab, 1190, 808, 4, c => is_green(c)) >= 4
+}

@@ -35,9 +35,10 @@ fn draw_furniture(edit pass: RenderPass, world: World, pixel_size: F32) {
   halos = world.televisions.flat_map(television => television.halo(world.tallies[television.set]))
   cabinets =
     world.televisions.flat_map(television => television.shapes(world.tallies[television.set]))
+  things = world.things.flat_map(thing => thing.shapes(world.shelves, world.time()))
   pass.fill(pixel => room.backdrop(pixel.position_2d()))
   paint(edit pass, halos + room.fittings, pixel_size)
   world.shelves.draw(edit pass, pixel_size)
-  paint(edit pass, cabinets, pixel_size)
+  paint(edit pass, cabinets + things, pixel_size)
   pass.fill_with_alpha(:multiply, pixel => room.light_at(pixel.position_2d()).opaque())
 }

@@ -12,6 +12,7 @@ import ./rules/shock { Blow }
 import ./rules/tally { Tally, tally_sets }
 import ./rules/wall { Wall }
 import ./shop/cabinets { cabinets }
+import ./shop/clutter { Thing, clutter }
 import ./shop/shelves { Shelves }
 import ./shop/television { Television }
 
@@ -20,6 +21,7 @@ pub type World {
   pub readonly tallies: List<Tally>,
   pub readonly shelves: Shelves,
   pub readonly televisions: List<Television>,
+  pub readonly things: List<Thing> = clutter(),
   pub readonly repairman: Repairman = Repairman.new(),
   pub readonly bursts: List<Burst> = [],
   rounds: Rounds = Rounds.new(),
@@ -67,6 +69,7 @@ pub fn World.tick(edit self, settings: Settings) {
   @bursts.retain(burst => burst.age < burst_ticks)
   @shelves.tick(@wall.shocks, settings.springiness)
   for edit television in @televisions { television.tick(@wall.shocks, @shelves, settings) }
+  for edit thing in @things { thing.tick(@wall.shocks, settings) }
   @wall.tick(settings)
   @take_stock()
 }

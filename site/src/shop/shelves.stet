@@ -7,6 +7,7 @@ import ../art/shapes { wood_shade }
 import ../rules/sets { Shelf, shelf_length }
 import ../rules/settings { Percent }
 import ../rules/shock { Shock, Spot }
+import ./bounce { shudder_at }
 
 const top_shelf_y = 300
 const sag = 24
@@ -43,8 +44,7 @@ pub fn Shelves.tick(edit self, shocks: [Shock], springiness: Percent) {
   for shelf in 0..sets.shelf_count {
     edit joints = @planks[shelf]
     for k in 1..span_count {
-      felt =
-        F32(shocks.sum(shock => shock.felt_at(Spot { shelf, along: k * joint_spacing }))) / 100_000
+      felt = shudder_at(Spot { shelf, along: k * joint_spacing }, shocks)
       bend = joints[k - 1].dip + joints[k + 1].dip - 2 * joints[k].dip
       edit joint = joints[k]
       joint.speed += felt * mix(1.2, 2.6, spring) + bend * 0.5 - joint.dip * mix(0.3, 0.03, spring)

@@ -9,6 +9,7 @@ import ../rules/sets { SetId }
 import ../rules/settings { Settings }
 import ../rules/shock { Shock }
 import ../rules/tally { Tally }
+import ./bounce { Bounce, shudder_at }
 import ./cabinets { Cabinet }
 import ./shelves { Shelves }
 import ./tube { Tube }
@@ -16,22 +17,14 @@ import ./tube { Tube }
 const foot_spread = 110
 
 // The two feet hop separately, so a set rocks as a shock passes under it.
-data Foot { lift: F32 = 0, speed: F32 = 0 }
-
-fn Foot.tick(edit self, felt: F32, settings: Settings) {
-  @speed = min(@speed + felt * 3.4, 3.4) - 0.3 - F32(settings.gravity) * 0.005
-  @lift = min(@lift + @speed, 24)
-  if @lift < 0 { (@lift, @speed) = (0, 0) }
-}
-
 pub type Television {
   pub readonly set: SetId,
   pub readonly pose: Pose = Pose { at: Vec2.zero() },
   pub readonly program: Program,
   cabinet: Cabinet,
   glow: Rgb,
-  left_foot: Foot = Foot {},
-  right_foot: Foot = Foot {},
+  left_foot: Bounce = Bounce.new(),
+  right_foot: Bounce = Bounce.new(),
   flicker: F32 = 0,
   playing: F32 = 0,
 }
@@ -51,20 +44,16 @@ pub fn Television.new(
 }
 
 pub fn Television.tick(edit self, shocks: [Shock], shelves: Shelves, settings: Settings) {
-  (left, right) = (@felt_under(0, shocks), @felt_under(screen.columns - 1, shocks))
-  @left_foot.tick(left, settings)
-  @right_foot.tick(right, settings)
+  left = shudder_at(spot_under(@set, 0), shocks)
+  right = shudder_at(spot_under(@set, screen.columns - 1), shocks)
+  @left_foot.tick(left * 3.6, settings.gravity)
+  @right_foot.tick(right * 3.6, settings.gravity)
   @flicker = max(@flicker * 0.9, max(left, right))
   @stand_on(shelves)
 }
 
 pub fn Television.play(edit self, tally: Tally) {
   @playing = if tally.is_whole() { min(@playing + 0.02, 1) } else { 0 }
-}
-
-// The hardest wallop comes to 1.
-fn Television.felt_under(self, column: screen.Column, shocks: [Shock]) -> F32 {
-  F32(shocks.sum(shock => shock.felt_at(spot_under(@set, column)))) / 100_000
 }
 
 fn Television.stand_on(edit self, shelves: Shelves) {
