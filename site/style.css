@@ -67,8 +67,21 @@ canvas {
 }
 
 .hint {
-  flex: 1 1 14rem;
+  flex: 1 1 20rem;
+  min-width: 0;
+}
+
+.hint p {
   margin: 0;
+}
+
+/* It keeps to one line, or the picture above would change size as it's rewritten. */
+.job {
+  min-height: 1lh;
+  overflow: hidden;
+  white-space: nowrap;
+  text-overflow: ellipsis;
+  color: var(--brass);
 }
 
 .sliders {

@@ -3,9 +3,12 @@ import browser
 import gpu
 import graphics
 import shading { Camera2d, vec2 }
+import widgets/shortcuts
 import ./camera
 import ./controls { Order }
 import ./page/counter { Counter }
+import ./page/keys
+import ./page/ticket { ticket_for }
 import ./rules/tally { Score, score_of }
 import ./scene
 import ./world { World }
@@ -16,7 +19,9 @@ var screen: HTMLCanvasElement? = none
 var has_gpu: Bool? = none
 var shown: Camera2d = camera.view_for(1)
 var score = Score {}
+var job = ""
 var orders: List<Order> = []
+var listener = shortcuts.Listener()
 
 fn point(event: PointerEvent) {
   uv = vec2(F32(event.x / max(event.width, 1.0)), F32(event.y / max(event.height, 1.0)))
@@ -65,13 +70,22 @@ task play {
       unspent -= tick_seconds
     }
 
-    @score = score_of(world.tallies)
+    report(world)
     scene.draw(world, canvas, @shown)
   }
 }
 
+fn report(world: World) {
+  set = world.repairman.target.set
+  @score = score_of(world.tallies)
+  @job = ticket_for(world.televisions[set].program.title, world.tallies[set])
+}
+
 view Page() {
-  <main class="dark">
+  <main
+    class="dark"
+    on.keydown={if @listener.press(event, keys.commands) is some(order) { @orders.push(order) }}
+  >
     <h1 class="sr-only">"One Good Thump"</h1>
     <canvas
       role="img"
@@ -82,7 +96,7 @@ view Page() {
       on.pointerup={@orders.push(:let_fly)}
       on.pointercancel={@orders.push(:relax)}
     ></canvas>
-    <Counter score={@score} on.order={@orders.push(value)}/>
+    <Counter score={@score} job={@job} on.order={@orders.push(value)}/>
     if @has_gpu == false { <p class="no-gpu">"This page needs WebGPU."</p> }
   </main>
 }

@@ -1,4 +1,4 @@
-import test_tabs { BrowserTab, wait }
+import test_tabs { BrowserTab, css, wait }
 import ./visiting {
   color, count_in_row, counts, hold, is_amber, is_blue, is_brown, is_dark, is_green, is_red, look,
   open_shop, point_at,
@@ -156,4 +156,19 @@ test "the cat sleeps through a tap, and opens her green eyes for a thump" {
   wait(1200ms)
   look(tab)
   expect count_in_row(tab, 1190, 808, 4, c => is_green(c)) >= 4
+}
+
+test "the keys move him and strike, and the ticket follows" {
+  set_time_limit(120s)
+  tab = open_shop()
+  expect tab.texts(css(".job")) == ["At the news: 2,316 grains to go."]
+  tab.press("right")
+  tab.press("3")
+  tab.press("right")
+  wait(2s)
+  expect tab.has_text(css(".job"), "At the cooking show") and tab.has_text(css(".job"), "strays")
+  tab.press("down")
+  tab.press_in("Gravity", "left")
+  wait(200ms)
+  expect tab.has_text(css(".job"), "At the ballet") and tab.value("Gravity") == "49"
 }

@@ -2,11 +2,11 @@
 import shading { Vec2, vec2 }
 import ./repairman/repairman { Target }
 import ./rules/sets
-import ./rules/shock { widest_offset }
+import ./rules/shock { Force, widest_offset }
 import ./shop/shelves { resting_top }
 
 // A place that's pointed at is in the shop's units.
-pub type Order = point(Vec2) | wind_up | let_fly | relax | work_alone(Bool)
+pub type Order = point(Vec2) | wind_up | let_fly | relax | step(across: Int, down: Int) | strike(Force) | work_alone(Bool)
 
 // The set that a place belongs to. A plank goes with the sets that stand on it.
 pub fn target_at(place: Vec2) -> Target {
@@ -23,3 +23,12 @@ expect target_at(vec2(600, 480)) == Target { set: 5, offset: -25 }
 expect target_at(vec2(830, 335)) == Target { set: 2, offset: -120 }
 expect target_at(vec2(-900, -900)) == Target { set: 0, offset: -120 }
 expect target_at(vec2(9000, 9000)) == Target { set: 11, offset: 120 }
+
+// A step stops at the edge of the wall.
+pub fn step_from(target: Target, across: Int, down: Int) -> Target {
+  shelf = (sets.shelf_of(target.set) + down).clamp(0, sets.shelf_count - 1)
+  slot = (sets.slot_of(target.set) + across).clamp(0, sets.per_shelf - 1)
+  Target { set: shelf * sets.per_shelf + slot }
+}
+
+expect step_from(Target { set: 5 }, 0, 1).set == 9 and step_from(Target { set: 7 }, 1, 0).set == 7

@@ -1,6 +1,6 @@
 // The repair shop, and all that moves in it. scene.stet draws it.
 import shading { Vec2, noise, vec2 }
-import ./controls { Order, target_at }
+import ./controls { Order, step_from, target_at }
 import ./programs/listings
 import ./repairman/repairman { Repairman, Target }
 import ./repairman/rounds { Rounds }
@@ -54,6 +54,8 @@ pub fn World.obey(edit self, order: Order) {
     :wind_up => @repairman.wind_up()
     :let_fly => @repairman.let_fly()
     :relax => @repairman.relax()
+    :step(across, down) => @repairman.aim_at(step_from(@repairman.target, across, down))
+    :strike(force) => @repairman.strike(force)
     :work_alone(is_allowed) => {
       @works_alone = is_allowed
       @rounds.resume()

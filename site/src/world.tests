@@ -52,3 +52,7 @@ test "he never lets fly for a person who's still holding" {
   world.run(900)
   expect world.tallies == before and world.repairman.force() == 100
 }
+
+test "the shop opens with thousands of grains heaped in every set" {
+  expect World.new().tallies.all(tally => tally.heaped >= 2000 and tally.held > 0)
+}

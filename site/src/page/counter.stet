@@ -6,7 +6,7 @@ import ../rules/tally { Score }
 
 pub var sliders = Settings {}
 
-pub view Counter(score: Score, on.order: Order) {
+pub view Counter(score: Score, job: Str, on.order: Order) {
   var works_alone = true
 
   <footer class="counter">
@@ -16,10 +16,15 @@ pub view Counter(score: Score, on.order: Order) {
         "{score.held.with_commas()} home · {score.loose.with_commas()} loose · {score.strays.with_commas()} astray"
       </small>
     </div>
-    <p class="hint">
-      "Click a set to tap it. " <b>"Hold and let go"</b> " to thump it, or hold on for a wallop."
-    </p>
-    <div class="sliders">
+    <div class="hint">
+      <p>
+        "Click a set to tap it. " <b>"Hold and let go"</b> " to thump it."
+        <span class="wide-only">" Or use the arrows and 1, 2, 3."</span>
+      </p>
+      <p class="job">{job}</p>
+    </div>
+    // A slider that has the focus keeps the arrow keys for itself.
+    <div class="sliders" on.keydown={if event.key.starts_with("Arrow") { event.stop_propagation() }}>
       <Slider label="Gravity" level={edit @sliders.gravity}/>
       <Slider label="Springiness" level={edit @sliders.springiness}/>
       <Slider label="Cling" level={edit @sliders.cling}/>
