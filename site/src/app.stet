@@ -4,7 +4,7 @@ import gpu
 import graphics
 import shading { Camera2d, vec2 }
 import widgets/shortcuts
-import ./camera
+import ./camera { Camera }
 import ./controls { Order }
 import ./page/counter { Counter }
 import ./page/keys
@@ -17,7 +17,7 @@ const tick_seconds = 1.0 / 60.0
 
 var screen: HTMLCanvasElement? = none
 var has_gpu: Bool? = none
-var shown: Camera2d = camera.view_for(1)
+var shown: Camera2d = Camera.new().view(1)
 var score = Score {}
 var job = ""
 var orders: List<Order> = []
@@ -51,7 +51,7 @@ task find_gpu {
 task play {
   run while @screen is some(canvas)
 
-  var world = World.new()
+  var world = World.new(), lens = Camera.new()
   var last_frame = await Window.next_frame(), unspent = tick_seconds / 4.0
   loop {
     now = await Window.next_frame()
@@ -62,15 +62,16 @@ task play {
     given = replace(edit @orders, [])
     if @has_gpu != true { continue }
 
-    graphics.resize_to_display(canvas)
-    @shown = camera.view_for(F32(canvas.width) / F32(max(canvas.height, 1)))
     for order in given { world.obey(order) }
     while unspent >= tick_seconds {
       world.tick(counter.sliders)
+      lens.tick(world.focus(), counter.is_close_up)
       unspent -= tick_seconds
     }
 
     report(world)
+    graphics.resize_to_display(canvas)
+    @shown = lens.view(F32(canvas.width) / F32(max(canvas.height, 1)))
     scene.draw(world, canvas, @shown)
   }
 }

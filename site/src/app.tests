@@ -172,3 +172,20 @@ test "the keys move him and strike, and the ticket follows" {
   wait(200ms)
   expect tab.has_text(css(".job"), "At the ballet") and tab.value("Gravity") == "49"
 }
+
+test "a phone gets a close-up, which follows the blows" {
+  set_time_limit(120s)
+  tab = open_shop(width: 360)
+  expect not tab.overflows_horizontally(css(".counter"))
+  middle = tab.bounding_box(css("canvas")).height / 2.0
+  wait(1500ms)
+  tab.point_at(css("canvas"), 340.0, middle)
+  tab.pointer_down()
+  tab.pointer_up()
+  wait(2s)
+  look(tab)
+  expect tab.has_text(css(".job"), "At the football")
+
+  // The top of the football's red cabinet is now just above the middle.
+  expect is_red(tab.color_at(css("canvas"), 180.0, middle - 37.0))
+}

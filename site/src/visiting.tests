@@ -2,10 +2,10 @@
 import test_tabs { BrowserTab, TestColor, css, open_blank_tab, wait }
 
 // The GPU is slow in a test, so the tab draws nothing except when a test calls `look`.
-pub fn open_shop(works_alone: Bool = false) -> BrowserTab {
+pub fn open_shop(works_alone: Bool = false, width: Int = 870) -> BrowserTab {
   tab = open_blank_tab()
   tab.add_gpu()
-  tab.resize(870, 600)
+  tab.resize(width, 600)
   tab.set_frame_rate(10)
   tab.visit("/")
   tab.set_gpu_drawing(false)

@@ -6,14 +6,14 @@ import ./repairman/repairman { Repairman, Target }
 import ./repairman/rounds { Rounds }
 import ./repairman/signals { Burst, burst_ticks }
 import ./rules/home { Home }
-import ./rules/sets
+import ./rules/sets { SetId }
 import ./rules/settings { Settings }
 import ./rules/shock { Blow }
 import ./rules/tally { Tally, tally_sets }
 import ./rules/wall { Wall }
 import ./shop/cabinets { cabinets }
 import ./shop/clutter { Thing, clutter }
-import ./shop/shelves { Shelves }
+import ./shop/shelves { Shelves, resting_top }
 import ./shop/television { Television }
 
 pub type World {
@@ -26,6 +26,7 @@ pub type World {
   pub readonly bursts: List<Burst> = [],
   rounds: Rounds = Rounds.new(),
   works_alone: Bool = true,
+  watched: SetId = 5,
   ticks: Int = 0,
 }
 
@@ -47,6 +48,13 @@ fn starts_held(home: Home) -> Bool {
 // The time in seconds. It starts again each hour, since a shader's numbers have few digits.
 pub fn World.time(self) -> F32 { F32(@ticks % 216_000) / 60 }
 
+// The middle of the set that was last struck or stepped to. A close look follows that and not the
+// pointer, which it would chase across the shop.
+pub fn World.focus(self) -> Vec2 {
+  x = F32(sets.middle_of(@watched))
+  vec2(x, resting_top(sets.shelf_of(@watched), x) - 130)
+}
+
 pub fn World.obey(edit self, order: Order) {
   @rounds.interrupt(edit @repairman)
   match order {
@@ -54,7 +62,10 @@ pub fn World.obey(edit self, order: Order) {
     :wind_up => @repairman.wind_up()
     :let_fly => @repairman.let_fly()
     :relax => @repairman.relax()
-    :step(across, down) => @repairman.aim_at(step_from(@repairman.target, across, down))
+    :step(across, down) => {
+      @repairman.aim_at(step_from(@repairman.target, across, down))
+      @watched = @repairman.target.set
+    }
     :strike(force) => @repairman.strike(force)
     :work_alone(is_allowed) => {
       @works_alone = is_allowed
@@ -88,6 +99,7 @@ fn World.take_stock(edit self) {
 
 fn World.land(edit self, blow: Blow, settings: Settings) {
   @wall.strike(blow, settings.springiness)
+  @watched = blow.set
   at = Target { set: blow.set, offset: blow.offset }.place(@televisions)
   @bursts.push(Burst { at, force: blow.force, facing: @repairman.facing() })
 }

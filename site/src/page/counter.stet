@@ -1,10 +1,14 @@
 // The counter under the picture, which has the sliders and the count of what's mended.
+import browser
 import ../controls { Order }
 import ../rules/settings { Percent, Settings }
 import ../rules/sets
 import ../rules/tally { Score }
 
 pub var sliders = Settings {}
+
+// On a phone, the grains of all twelve sets would be too small to see.
+pub var is_close_up = window.inner_width < 700 or window.inner_height < 450
 
 pub view Counter(score: Score, job: Str, on.order: Order) {
   var works_alone = true
@@ -30,7 +34,8 @@ pub view Counter(score: Score, job: Str, on.order: Order) {
       <Slider label="Cling" level={edit @sliders.cling}/>
     </div>
     <div class="switches">
-      <Switch label="Works alone" is_on={edit @works_alone} on.flip={on.order(:work_alone(value))}/>
+      <Switch label="Works alone" is_on={edit @works_alone} on.change={on.order(:work_alone(checked))}/>
+      <Switch label="Close-up" is_on={edit @is_close_up}/>
     </div>
   </footer>
 }
@@ -39,9 +44,6 @@ view Slider(label: Str, edit level: Percent) {
   <label>{label} <input type="range" min="0" max="100" value={edit @level}/></label>
 }
 
-view Switch(label: Str, edit is_on: Bool, on.flip: Bool) {
-  <label>
-    <input type="checkbox" role="switch" checked={edit @is_on} on.change={on.flip(checked)}/>
-    {label}
-  </label>
+view Switch(label: Str, edit is_on: Bool, ...input) {
+  <label><input type="checkbox" role="switch" checked={edit @is_on} .../> {label}</label>
 }
