@@ -8,6 +8,7 @@ import ./camera { Camera }
 import ./controls { Order }
 import ./page/counter { Counter }
 import ./page/keys
+import ./page/sound
 import ./page/ticket { ticket_for }
 import ./rules/tally { Score, score_of }
 import ./scene
@@ -65,6 +66,7 @@ task play {
     for order in given { world.obey(order) }
     while unspent >= tick_seconds {
       world.tick(counter.sliders)
+      sound.play(world)
       lens.tick(world.focus(), counter.is_close_up)
       unspent -= tick_seconds
     }

@@ -189,3 +189,13 @@ test "a phone gets a close-up, which follows the blows" {
   // The top of the football's red cabinet is now just above the middle.
   expect is_red(tab.color_at(css("canvas"), 180.0, middle - 37.0))
 }
+
+test "the shop runs on with the sound switched on" {
+  set_time_limit(120s)
+  tab = open_shop()
+  before = counts(tab)[0]
+  tab.click("Sound")
+  tab.press("2")
+  wait(1s)
+  expect tab.is_checked("Sound") and counts(tab)[0] > before + 300
+}

@@ -8,7 +8,7 @@ import ./repairman/signals { Burst, burst_ticks }
 import ./rules/home { Home }
 import ./rules/sets { SetId }
 import ./rules/settings { Settings }
-import ./rules/shock { Blow }
+import ./rules/shock { Blow, Force }
 import ./rules/tally { Tally, tally_sets }
 import ./rules/wall { Wall }
 import ./shop/cabinets { cabinets }
@@ -16,6 +16,9 @@ import ./shop/clutter { Thing, clutter }
 import ./shop/shelves { Shelves, resting_top }
 import ./shop/television { Television }
 
+pub type Happening = blow(Force) | mended(SetId)
+
+// `happenings` are those of the latest tick.
 pub type World {
   pub readonly wall: Wall,
   pub readonly tallies: List<Tally>,
@@ -24,6 +27,7 @@ pub type World {
   pub readonly things: List<Thing> = clutter(),
   pub readonly repairman: Repairman = Repairman.new(),
   pub readonly bursts: List<Burst> = [],
+  pub readonly happenings: List<Happening> = [],
   rounds: Rounds = Rounds.new(),
   works_alone: Bool = true,
   watched: SetId = 5,
@@ -76,6 +80,7 @@ pub fn World.obey(edit self, order: Order) {
 
 pub fn World.tick(edit self, settings: Settings) {
   @ticks += 1
+  @happenings.clear()
   if @works_alone { @rounds.tick(edit @repairman, @tallies) }
   if @repairman.tick(@televisions) is some(blow) { @land(blow, settings) }
   for edit burst in @bursts { burst.age += 1 }
@@ -91,7 +96,10 @@ fn World.take_stock(edit self) {
   before = replace(edit @tallies, tally_sets(@wall))
   for set, tally in @tallies {
     @televisions[set].play(tally)
-    if tally.is_whole() and not before[set].is_whole() { @repairman.admire() }
+    if tally.is_whole() and not before[set].is_whole() {
+      @happenings.push(:mended(set))
+      @repairman.admire()
+    }
   }
 
   if @tallies.all(tally => tally.is_whole()) { @repairman.admire() }
@@ -99,6 +107,7 @@ fn World.take_stock(edit self) {
 
 fn World.land(edit self, blow: Blow, settings: Settings) {
   @wall.strike(blow, settings.springiness)
+  @happenings.push(:blow(blow.force))
   @watched = blow.set
   at = Target { set: blow.set, offset: blow.offset }.place(@televisions)
   @bursts.push(Burst { at, force: blow.force, facing: @repairman.facing() })

@@ -56,3 +56,16 @@ test "he never lets fly for a person who's still holding" {
 test "the shop opens with thousands of grains heaped in every set" {
   expect World.new().tallies.all(tally => tally.heaped >= 2000 and tally.held > 0)
 }
+
+test "each blow and each mended picture is announced once" {
+  var world = World.new(), heard = List<Happening>()
+  world.obey(:work_alone(false))
+  for tick in 0..900 {
+    if tick % 100 == 0 { world.obey(:strike(60)) }
+    world.tick(Settings {})
+    heard.extend(world.happenings)
+  }
+
+  expect heard.count(happening => happening == :blow(60)) == 9
+  expect heard.filter(happening => happening is :mended(_)) == [:mended(5)]
+}

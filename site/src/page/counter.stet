@@ -4,6 +4,7 @@ import ../controls { Order }
 import ../rules/settings { Percent, Settings }
 import ../rules/sets
 import ../rules/tally { Score }
+import ./sound
 
 pub var sliders = Settings {}
 
@@ -12,6 +13,7 @@ pub var is_close_up = window.inner_width < 700 or window.inner_height < 450
 
 pub view Counter(score: Score, job: Str, on.order: Order) {
   var works_alone = true
+  var has_sound = false
 
   <footer class="counter">
     <div class="score">
@@ -36,6 +38,7 @@ pub view Counter(score: Score, job: Str, on.order: Order) {
     <div class="switches">
       <Switch label="Works alone" is_on={edit @works_alone} on.change={on.order(:work_alone(checked))}/>
       <Switch label="Close-up" is_on={edit @is_close_up}/>
+      <Switch label="Sound" is_on={edit @has_sound} on.change={sound.switch(checked)}/>
     </div>
   </footer>
 }
