@@ -60,6 +60,8 @@ task play {
     // Ticks are all the same length. A hidden tab gets no frames, so the gap is limited.
     unspent = min(unspent + (now - last_frame) / 1000.0, 6.25 * tick_seconds)
     last_frame = now
+    if unspent < tick_seconds { continue }
+
     given = replace(edit @orders, [])
     if @has_gpu != true { continue }
 

@@ -6,7 +6,14 @@ import ./rules/shock { Force, widest_offset }
 import ./shop/shelves { resting_top }
 
 // A place that's pointed at is in the shop's units.
-pub type Order = point(Vec2) | wind_up | let_fly | relax | step(across: Int, down: Int) | strike(Force) | work_alone(Bool)
+pub type Order =
+  | point(Vec2)
+  | wind_up
+  | let_fly
+  | relax
+  | step(across: Int, down: Int)
+  | strike(Force)
+  | work_alone(Bool)
 
 // The set that a place belongs to. A plank goes with the sets that stand on it.
 pub fn target_at(place: Vec2) -> Target {

@@ -30,13 +30,20 @@ pub view Counter(score: Score, job: Str, on.order: Order) {
       <p class="job">{job}</p>
     </div>
     // A slider that has the focus keeps the arrow keys for itself.
-    <div class="sliders" on.keydown={if event.key.starts_with("Arrow") { event.stop_propagation() }}>
+    <div
+      class="sliders"
+      on.keydown={if event.key.starts_with("Arrow") { event.stop_propagation() }}
+    >
       <Slider label="Gravity" level={edit @sliders.gravity}/>
       <Slider label="Springiness" level={edit @sliders.springiness}/>
       <Slider label="Cling" level={edit @sliders.cling}/>
     </div>
     <div class="switches">
-      <Switch label="Works alone" is_on={edit @works_alone} on.change={on.order(:work_alone(checked))}/>
+      <Switch
+        label="Works alone"
+        is_on={edit @works_alone}
+        on.change={on.order(:work_alone(checked))}
+      />
       <Switch label="Close-up" is_on={edit @is_close_up}/>
       <Switch label="Sound" is_on={edit @has_sound} on.change={sound.switch(checked)}/>
     </div>

@@ -10,4 +10,6 @@ pub fn ticket_for(title: Str, tally: Tally) -> Text {
 }
 
 expect ticket_for("the news", Tally { held: 3072 }) == "At the news: whole."
-expect ticket_for("the news", Tally { held: 3071, heaped: 3, strays: 2 }) == "At the news: 1 grain to go, with 2 strays."
+
+expect ticket_for("the news", Tally { held: 3071, heaped: 3, strays: 2 })
+  == "At the news: 1 grain to go, with 2 strays."

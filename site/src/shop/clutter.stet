@@ -71,8 +71,11 @@ fn cats_eye(x: F32, is_open: Bool) -> List<Shape> {
 fn mug(time: F32) -> List<Shape> {
   steam = List.filled_by(3, k => {
     height = fract(time * 0.3 + F32(k) / 3)
-    disc(sin(height * 7) * 5 - 4, -42 - height * 40, 8, 0xffffff).blurred(6).faded(height * (1 - height))
+    disc(sin(height * 7) * 5 - 4, -42 - height * 40, 8, 0xffffff)
+      .blurred(6)
+      .faded(height * (1 - height))
   })
+
   steam + [
     oval(13, -19, 20, 20, 0xe8e0d0).ring(5),
     box(-4, -18, 32, 36, 0xf8f0e0).rounded(5).beveled(5),
