@@ -1,9 +1,11 @@
 // The proof that patient tapping brings every picture back. It's a recipe that anyone can follow
 // on the page: tap each set in turn, wait for the grains to settle each time, and go round again.
 import ./dunes { Dunes }
-import ./home { grain_count }
+import ./grain { Grain }
+import ./home { Home, grain_count, home_of }
 import ./jolt { spot_under }
 import ./progress { has_gained, is_no_worse, longest_flight, most_taps, taps_left, ticks_left }
+import ./screen { cell }
 import ./sets { SetId }
 import ./settings { Settings }
 import ./shock { Blow, Offset, wood_between }
@@ -16,7 +18,7 @@ pub type TapForce = Int where shock.least_force <= it <= shock.hardest_tap
 pub data Tap { offset: Offset, force: TapForce }
 
 pub fn mend_by_tapping(edit wall: Wall, tap: Tap, settings: Settings) {
-  claim every id in 0..grain_count { wall.grains[id].is_held() }
+  claim every id in 0..grain_count { is_held_at(wall.grains[id], home_of(id)) }
   claim terminates
 
   // The exception is for a column's depth overflowing, which would take 2^56 grains.
@@ -30,6 +32,13 @@ pub fn mend_by_tapping(edit wall: Wall, tap: Tap, settings: Settings) {
     if wall.grains.all(grain => grain.is_held()) { return }
     tap_every_set(edit wall, tap, settings)
   }
+}
+
+spec fn is_held_at(grain: Grain, home: Home) -> Bool {
+  grain.state is :held(_)
+    and grain.set == home.set
+    and grain.at().x / cell == home.column
+    and grain.at().y / cell == home.row
 }
 
 spec fn is_still(wall: Wall) -> Bool {

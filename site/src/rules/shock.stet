@@ -23,7 +23,7 @@ pub type Force = Int where least_force <= it <= most_force
 pub type Strength = Int where 0 <= it <= most_force * strength_per_force
 pub type Offset = Int where -widest_offset <= it <= widest_offset
 pub type Along = Int where 0 <= it <= sets.shelf_length
-type Front = Int where 0 <= it <= farthest_front
+pub type Front = Int where 0 <= it <= farthest_front
 type Loss = Int where 20 <= it <= 80
 
 pub type Heft = tap | thump | wallop
@@ -64,6 +64,7 @@ pub fn Shock.new(blow: Blow, springiness: Percent, seed: u32) -> Shock {
 
 pub fn Shock.strength_after(self, distance: Size) -> Strength {
   claim result <= @blow.force * strength_per_force
+  claim if distance == 0 { result == @blow.force * strength_per_force }
 
   max(@blow.force * strength_per_force - distance * @loss, 0)
 }
@@ -79,7 +80,13 @@ pub fn Shock.next(self) -> Shock { Shock { ..self, front: min(@front + speed, fa
 
 pub fn Shock.is_spent(self) -> Bool { @strength_after(@front) == 0 }
 
-pub proof fn weakens_with_distance(shock: Shock, near: Size, far: Size) {
+// Of two spots, the one that's farther through the wood feels less, whenever the shock reaches it.
+pub proof fn weakens_with_distance(shock: Shock, front: Front, near: Spot, far: Spot) {
+  require wood_between(shock.blow.spot(), near) < wood_between(shock.blow.spot(), far)
+  claim if shock.felt_at(near) > 0 { Shock { ..shock, front }.felt_at(far) < shock.felt_at(near) }
+}
+
+pub proof fn never_recovers(shock: Shock, near: Size, far: Size) {
   require near < far
   claim shock.strength_after(far) < shock.strength_after(near) or shock.strength_after(far) == 0
 }

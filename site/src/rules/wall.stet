@@ -52,6 +52,7 @@ fn first_landing(home: Home) -> Column {
 
 pub fn Wall.strike(edit self, blow: Blow, springiness: Percent) {
   claim @grains == old @grains
+  claim @shocks.size == old @shocks.size + 1 and @shocks[@shocks.size - 1].blow == blow
 
   @blow_count = @blow_count +% 1
   @shocks.push(Shock.new(blow, springiness, @blow_count))
