@@ -51,7 +51,7 @@ canvas {
 /* Its width is fixed, so that the sliders stay put as the numbers change. */
 .score {
   display: grid;
-  width: 19rem;
+  width: 16.5rem;
   white-space: nowrap;
   font-variant-numeric: tabular-nums;
 }
@@ -67,7 +67,7 @@ canvas {
 }
 
 .hint {
-  flex: 1 1 20rem;
+  flex: 1 1 29rem;
   min-width: 0;
 }
 
@@ -86,8 +86,8 @@ canvas {
 
 .sliders {
   display: flex;
-  flex: 1 1 20rem;
-  max-width: 32rem;
+  flex: 1 1 16rem;
+  max-width: 28rem;
   gap: 1rem;
 }
 
@@ -108,4 +108,35 @@ canvas {
   align-items: center;
   gap: 0.9rem;
   white-space: nowrap;
+}
+
+/* In a narrower window, the hint has a row of its own. */
+@media (max-width: 1480px) {
+  .counter {
+    row-gap: 0.15rem;
+  }
+
+  .hint {
+    order: 1;
+    flex-basis: 100%;
+    display: flex;
+    flex-wrap: wrap;
+    column-gap: 1rem;
+  }
+
+  .job {
+    flex: 1 1 18rem;
+  }
+}
+
+/* A phone on its side has no height to spare. */
+@media (max-height: 450px) {
+  .counter {
+    gap: 0 1rem;
+    padding-block: 0.2rem;
+  }
+
+  .score small, .job, .hint span {
+    display: none;
+  }
 }

@@ -99,6 +99,7 @@ view Page() {
       on.pointerdown={press(event)}
       on.pointermove={point(event)}
       on.pointerup={@orders.push(:let_fly)}
+      on.contextmenu={event.prevent_default()}
       on.pointercancel={@orders.push(:relax)}
     ></canvas>
     <Counter score={@score} job={@job} on.order={@orders.push(value)}/>

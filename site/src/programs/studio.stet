@@ -10,13 +10,13 @@ fn face(skin: u32, shadow: u32) -> List<Shape> {
     box(0, 8, 5, 6, shadow),
     oval(0, 0.5, 15, 4, shadow),
     oval(0, 0, 13, 16, skin),
-    oval(0, 1.8, 2, 2.6, shadow),
+    oval(0, 1.2, 2, 2, shadow),
     oval(-2.8, -1, 3.4, 2.2, 0xffffff),
     oval(2.8, -1, 3.4, 2.2, 0xffffff),
-    box(-2.5, -1, 1.2, 2, 0x1c1420),
-    box(2.5, -1, 1.2, 2, 0x1c1420),
-    bowl(0, 4, 6, 4.6, 0xb0283a),
-    box(0, 4.5, 4, 1, 0xffffff),
+    box(-2.3, -1, 1.8, 2, 0x1c1420),
+    box(2.3, -1, 1.8, 2, 0x1c1420),
+    bowl(0, 3, 8, 6, 0x802430),
+    bowl(0, 3, 6.4, 4, 0xffffff),
   ]
 }
 

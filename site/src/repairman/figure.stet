@@ -28,14 +28,19 @@ pub fn figure(man: Repairman, time: F32) -> List<Shape> {
     facing,
   }
 
-  // One hand holds the ladder, until he hooks both thumbs in his apron.
-  spare_hand = stance.point(vec2(-33, -112).mix(vec2(-22, -174), man.pride))
+  // One hand holds the ladder, until he puts both on his hips.
+  spare_hand = stance.point(vec2(-33, -112).mix(vec2(-36, -122), man.pride))
   ladder(man.feet.x)
     + stance.place(legs)
     + body.place(torso)
     + arm(body.point(vec2(-28, -94)), spare_hand, facing, 22)
     + head.place(skull + expression(man, time))
-    + arm(body.point(vec2(24, -94)), man.fist, facing, 29 + man.effort * 9 - man.pride * 7)
+    + arm(
+      body.point(vec2(24, -94)),
+      man.fist,
+      facing * (1 - 2 * man.pride),
+      29 + man.effort * 9 - man.pride * 7,
+    )
 }
 
 fn ladder(x: F32) -> List<Shape> {
@@ -53,10 +58,10 @@ fn ladder(x: F32) -> List<Shape> {
 }
 
 // His sleeves are rolled to the elbow, which bends as far as it has to.
-fn arm(shoulder: Vec2, hand: Vec2, facing: F32, fist_width: F32) -> List<Shape> {
+fn arm(shoulder: Vec2, hand: Vec2, elbow_side: F32, fist_width: F32) -> List<Shape> {
   span = hand - shoulder
   bend = sqrt(max(bone_length * bone_length - span.length_squared() / 4, 0))
-  elbow = shoulder + span / 2 + span.normalize_or_zero().perpendicular() * (bend * facing * 0.7)
+  elbow = shoulder + span / 2 + span.normalize_or_zero().perpendicular() * (bend * elbow_side * 0.7)
   outlined([
     stroke(elbow, hand, 16, skin),
     box(hand.x, hand.y, fist_width, fist_width * 0.9, skin).rounded(fist_width * 0.38).beveled(5),

@@ -113,7 +113,7 @@ fn Repairman.ride_to(edit self, job: Target, place: Vec2) -> Bool {
 
 fn Repairman.move_fist(edit self, place: Vec2) {
   landed = place - vec2(0, 14)
-  raised = vec2(80 + @lean * 130, -240).mix(vec2(58, -312), @effort).mix(vec2(16, -176), @pride)
+  raised = vec2(80 + @lean * 130, -240).mix(vec2(58, -312), @effort).mix(vec2(36, -126), @pride)
   @fist = match @arm {
     :free => @fist.mix(@feet + raised * vec2(@facing(), 1), 0.55)
     :swinging(ticks_left) => @fist.mix(landed, 1 / F32(ticks_left + 1))

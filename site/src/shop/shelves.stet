@@ -47,8 +47,9 @@ pub fn Shelves.tick(edit self, shocks: [Shock], springiness: Percent) {
       felt = shudder_at(Spot { shelf, along: k * joint_spacing }, shocks)
       bend = joints[k - 1].dip + joints[k + 1].dip - 2 * joints[k].dip
       edit joint = joints[k]
-      joint.speed += felt * mix(1.2, 2.6, spring) + bend * 0.5 - joint.dip * mix(0.3, 0.03, spring)
+      joint.speed += felt * mix(1.5, 3.2, spring) + bend * 0.5 - joint.dip * mix(0.3, 0.03, spring)
       joint.speed *= mix(0.75, 0.955, spring)
+      joint.dip += bend * 0.2  // This irons out kinks.
       joint.glow = max(joint.glow * 0.88, felt)
     }
 

@@ -38,7 +38,9 @@ pub fn Television.new(
   var sum = black
   for color in program.colors() { sum += Rgba.from_packed(color).rgb() }
 
-  var television = Television { set, program, cabinet, glow: sum / max(sum.r, max(sum.g, sum.b)) }
+  // The average color would be muddy, so it's brightened and then deepened.
+  tint = sum / max(sum.r, max(sum.g, sum.b))
+  var television = Television { set, program, cabinet, glow: tint * tint * tint }
   television.stand_on(shelves)
   television
 }
