@@ -1,7 +1,7 @@
 import test_tabs { BrowserTab, css, wait }
 import ./visiting {
-  color, count_in_row, counts, hold, is_amber, is_blue, is_brown, is_dark, is_green, is_red, look,
-  open_shop, point_at,
+  color, count_in_row, counts, hold, is_amber, is_blue, is_brown, is_dark, is_green, is_red,
+  is_skin, is_white, look, open_shop, point_at,
 }
 
 with test_tabs
@@ -35,6 +35,7 @@ test "a few good thumps raise the newsreader's red jacket out of the dunes" {
   look(tab)
   expect count_in_row(tab, 522, 510, 7, c => is_red(c)) >= 7
   expect is_amber(color(tab, 746, 491))  // This is the pilot light.
+  expect is_skin(color(tab, 565, 335))
 
   // A few more finish the picture, which starts to play.
   while not tab.is_visible("1 of 12 pictures whole") {
@@ -45,6 +46,9 @@ test "a few good thumps raise the newsreader's red jacket out of the dunes" {
   wait(1s)
   look(tab)
   expect is_green(color(tab, 746, 491))
+
+  // He has lowered his fist, and stands with his hands on his hips.
+  expect not is_skin(color(tab, 565, 335))
   hair = List.filled_by(12, k => color(tab, 526 + k * 6, 425))
   wait(700ms)
   look(tab)
@@ -198,4 +202,17 @@ test "the shop runs on with the sound switched on" {
   tab.press("2")
   wait(1s)
   expect tab.is_checked("Sound") and counts(tab)[0] > before + 300
+}
+
+test "a shock lights the shelf as it runs, and makes the mug jump" {
+  set_time_limit(120s)
+  tab = open_shop()
+  look(tab)
+  expect is_white(color(tab, 557, 374))  // This is the mark where the fist will land.
+  expect is_white(color(tab, 816, 595)) and color(tab, 900, 617).g < 150
+  tab.press("3")
+  wait(300ms)
+  look(tab)
+  expect not is_white(color(tab, 816, 595)) and color(tab, 900, 617).g > 190
+  expect color(tab, 1200, 610).g < 150
 }

@@ -20,11 +20,11 @@ pub fn look(tab: BrowserTab) {
   tab.set_gpu_drawing(false)
 }
 
-// These tests give places in the shop's units. The canvas shows 1740 of them across, and has
-// (820, 470) in its middle.
+// These tests give places in the shop's units. The canvas shows at least 1740 by 990 of them, and
+// has (820, 470) in its middle.
 fn on_canvas(tab: BrowserTab, x: Int, y: Int) -> (F64, F64) {
   canvas = tab.bounding_box(css("canvas"))
-  scale = canvas.width / 1740.0
+  scale = min(canvas.width / 1740.0, canvas.height / 990.0)
   (canvas.width / 2.0 + F64(x - 820) * scale, canvas.height / 2.0 + F64(y - 470) * scale)
 }
 
@@ -44,6 +44,7 @@ pub fn is_red(c: TestColor) -> Bool { c.r > 150 and c.r > 2 * c.g and c.r > 2 * 
 pub fn is_green(c: TestColor) -> Bool { c.g > 110 and c.g > c.r + 30 and c.g > c.b + 30 }
 pub fn is_blue(c: TestColor) -> Bool { c.b > 110 and c.b > c.r + 40 and c.b > c.g }
 pub fn is_amber(c: TestColor) -> Bool { c.r > 215 and c.g > 160 and c.b < 70 }
+pub fn is_skin(c: TestColor) -> Bool { c.r > 220 and 170 < c.g < 225 and 130 < c.b < 190 }
 pub fn is_brown(c: TestColor) -> Bool { c.r > 80 and c.r > c.g + 15 and c.g > c.b + 10 }
 
 pub fn point_at(tab: BrowserTab, x: Int, y: Int) {
