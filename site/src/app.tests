@@ -16,6 +16,10 @@ test "the shop opens with heaps in its sets, on shelves that sag" {
   expect count_in_row(tab, 960, 565, 14, c => is_green(c)) >= 8
   expect count_in_row(tab, 960, 485, 14, c => is_dark(c)) == 12
 
+  // The newsreader's jacket lies under where she sits, on the left of her screen.
+  expect count_in_row(tab, 515, 545, 6, c => is_red(c)) >= 3
+  expect count_in_row(tab, 615, 545, 6, c => is_red(c)) == 0
+
   // The top shelf is lower in the middle than at its end.
   expect is_brown(color(tab, 820, 334)) and not is_brown(color(tab, 820, 312))
   expect is_brown(color(tab, 70, 312)) and not is_brown(color(tab, 70, 334))
