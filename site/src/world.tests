@@ -35,6 +35,13 @@ test "left alone, he mends the whole wall in minutes, and then gives it one more
   expect score_of(world.tallies).strays > 500
 }
 
+test "left alone, he stops to admire a picture before he moves on" {
+  var world = World.new()
+  while score_of(world.tallies).whole == 0 { world.run(1) }
+  world.run(120)
+  expect world.repairman.pride > 0.99 and world.repairman.target.set == 5
+}
+
 test "he drops his own wind-up when a person points, and waits for them" {
   var world = World.new()
   world.run(140)

@@ -67,6 +67,8 @@ pub fn Repairman.relax(edit self) { @wound_ticks = none }
 // He takes a moment to enjoy his work, unless he's given more.
 pub fn Repairman.admire(edit self) { @admiring_ticks = 150 }
 
+pub fn Repairman.is_admiring(self) -> Bool { @admiring_ticks > 0 }
+
 pub fn Repairman.is_busy(self) -> Bool {
   @wound_ticks is not none or not @blows.is_empty() or @arm != :free
 }

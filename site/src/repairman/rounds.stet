@@ -57,7 +57,7 @@ pub fn Rounds.tick(edit self, edit man: Repairman, tallies: [Tally]) {
 
 fn Rounds.start_job(edit self, edit man: Repairman, tallies: [Tally]) {
   if @next_job(man.target.set, tallies) is some(set) {
-    if man.pride < 0.3 { @plan(edit man, set, @choose_force(tallies[set])) }
+    if not man.is_admiring() { @plan(edit man, set, @choose_force(tallies[set])) }
   } else if @is_done {
     (@is_done, @temper) = (false, breaking_point)
     @plan(edit man, @dice.between(0, sets.count - 1), most_force)
