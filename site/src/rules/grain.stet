@@ -66,6 +66,8 @@ pub fn Grain.at(self) -> Point {
 
 // The column whose jolts it feels. In the air it feels none.
 pub fn Grain.footing(self) -> Column? {
+  claim if @is_moving() { result is none } else { result == @at().x / screen.cell }
+
   match @state {
     :held(_) => @home.column
     :heaped(at) => at.column()

@@ -4,7 +4,7 @@ import ./motion { Pull }
 import ./screen { Column, Point }
 import ./sets { SetId, Side }
 import ./settings { Percent }
-import ./shock { Shock, Spot, Strength }
+import ./shock { Shock, Spot, Strength, are_one_shock, speed, wood_between }
 
 // No held grain lets go for a jolt as weak as this, however the sliders are set.
 pub const tap_strength = shock.hardest_tap * shock.strength_per_force
@@ -25,6 +25,15 @@ pub fn spot_under(set: SetId, column: Column) -> Spot {
 }
 
 pub fn jolt_at(shock: Shock, set: SetId, column: Column) -> Jolt? {
+  // A column is jolted just as the front passes it, by all that the wood has left of the shock.
+  spec distance = wood_to(shock, set, column)
+  spec remainder = shock.strength_after(distance)
+  spec is_passing = shock.front <= distance < shock.front + speed
+  claim (result is not none) == (is_passing and remainder > 0)
+  claim if result is some(jolt) {
+    jolt.strength == remainder and jolt.is_direct == (set == shock.blow.set)
+  }
+
   spot = spot_under(set, column)
   strength = shock.felt_at(spot)
   if strength == 0 { return none }
@@ -36,6 +45,25 @@ pub fn jolt_at(shock: Shock, set: SetId, column: Column) -> Jolt? {
   }
 }
 
+pub spec fn wood_to(shock: Shock, set: SetId, column: Column) -> Size {
+  wood_between(shock.blow.spot(), spot_under(set, column))
+}
+
+// Of any two columns that one shock jolts, on any shelves, the farther gets the weaker jolt.
+pub proof fn farther_jolts_are_weaker(
+  earlier: Shock,
+  later: Shock,
+  near: (SetId, Column),
+  far: (SetId, Column),
+) {
+  require are_one_shock(earlier, later)
+  require wood_to(earlier, near.0, near.1) < wood_to(later, far.0, far.1)
+  claim if jolt_at(earlier, near.0, near.1) is some(first)
+      and jolt_at(later, far.0, far.1) is some(second) {
+    second.strength < first.strength
+  }
+}
+
 // Whether a held grain lets go. The repairman's hand steadies the set that he strikes.
 pub fn Jolt.loosens(self, toughness: Percent, cling: Percent) -> Bool {
   not @is_direct and @strength > tap_strength + toughness * (100 + cling * 15)
@@ -43,6 +71,21 @@ pub fn Jolt.loosens(self, toughness: Percent, cling: Percent) -> Bool {
 
 pub fn Jolt.throws(self, toughness: Percent) -> Bool {
   @strength > thump_strength + toughness * 650
+}
+
+// A weaker jolt never does what a stronger one can't.
+pub proof fn weaker_jolts_do_less(
+  jolt: Jolt,
+  strength: Strength,
+  toughness: Percent,
+  cling: Percent,
+) {
+  require strength <= jolt.strength
+
+  spec weaker = Jolt { ..jolt, strength }
+  claim if weaker.loosens(toughness, cling) { jolt.loosens(toughness, cling) }
+  claim if weaker.throws(toughness) { jolt.throws(toughness) }
+  claim weaker.kick() <= jolt.kick()
 }
 
 pub fn Jolt.heading(self) -> Side {

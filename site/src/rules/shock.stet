@@ -59,6 +59,8 @@ pub type Shock {
 }
 
 pub fn Shock.new(blow: Blow, springiness: Percent, seed: u32) -> Shock {
+  claim result.blow == blow and result.front == 0
+
   Shock { blow, seed, loss: 80 - springiness * 3 / 5 }
 }
 
@@ -76,7 +78,15 @@ pub fn Shock.felt_at(self, spot: Spot) -> Strength {
 }
 
 // The shock one tick later.
-pub fn Shock.next(self) -> Shock { Shock { ..self, front: min(@front + speed, farthest_front) } }
+pub fn Shock.next(self) -> Shock {
+  claim are_one_shock(self, result)
+  claim result.front == @front + speed or result.is_spent()
+
+  Shock { ..self, front: min(@front + speed, farthest_front) }
+}
+
+// Whether these are the same shock, at any two moments.
+pub spec fn are_one_shock(a: Shock, b: Shock) -> Bool { b == Shock { ..a, front: b.front } }
 
 pub fn Shock.is_spent(self) -> Bool { @strength_after(@front) == 0 }
 

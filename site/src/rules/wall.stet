@@ -1,6 +1,7 @@
 // The whole wall: every grain, the heaps that they lie in, and the shocks that are on their way.
 import ./dice { Dice }
 import ./dunes { Dunes }
+import ./effects { has_moved_on, jolted, jolted_by_all }
 import ./grain { Grain }
 import ./home { Home, grain_count, home_of }
 import ./jolt { Jolt, jolt_at }
@@ -53,6 +54,7 @@ fn first_landing(home: Home) -> Column {
 pub fn Wall.strike(edit self, blow: Blow, springiness: Percent) {
   claim @grains == old @grains
   claim @shocks.size == old @shocks.size + 1 and @shocks[@shocks.size - 1].blow == blow
+  claim @shocks == old @shocks + [Shock.new(blow, springiness, @blow_count)]
 
   @blow_count = @blow_count +% 1
   @shocks.push(Shock.new(blow, springiness, @blow_count))
@@ -64,6 +66,12 @@ pub fn Wall.tick(edit self, settings: Settings) {
   claim every id in 0..grain_count { @grains[id].color == before[id].color }
   claim @shocks == (old @shocks).map(shock => shock.next()).filter(shock => not shock.is_spent())
 
+  // Each grain feels the jolt of each shock that's passing its column, and nothing else. Then it
+  // moves on.
+  claim every id in 0..grain_count {
+    has_moved_on(jolted_by_all(before[id], old @shocks, settings), @grains[id], settings)
+  }
+
   // Taps do no harm, however many overlap, and a lone one helps. Left alone, grains come to rest.
   spec is_gentle = every shock in old @shocks { shock.blow.force <= hardest_tap }
   claim if is_gentle { are_unharmed(before, @grains) }
@@ -71,6 +79,10 @@ pub fn Wall.tick(edit self, settings: Settings) {
   claim if old @shocks.is_empty() { are_settling(before, @grains) }
 
   for done, shock in @shocks {
+    invariant every id in 0..grain_count {
+      @grains[id] == jolted_by_all(before[id], @shocks[..done], settings)
+    }
+
     invariant if done == 0 { @grains == before }
     invariant if is_gentle and done == 1 { are_helped(@shocks[0], before, @grains) }
 
@@ -84,6 +96,7 @@ pub fn Wall.tick(edit self, settings: Settings) {
 // Jolts the grains in every column that the shock's front is passing.
 fn shake(edit grains: [Grain], edit heaps: Dunes, shock: Shock, settings: Settings) {
   claim are_same_grains(old grains, grains)
+  claim every id, was in old grains { grains[id] == jolted(was, shock, settings) }
   claim if shock.blow.force <= hardest_tap { are_unharmed(old grains, grains) }
   claim if shock.blow.force <= hardest_tap { are_helped(shock, old grains, grains) }
 
@@ -118,6 +131,7 @@ fn advance(edit grains: [Grain], edit heaps: Dunes, settings: Settings) {
   claim are_same_grains(old grains, grains)
   claim are_unharmed(old grains, grains) and are_settling(old grains, grains)
   claim every id, was in old grains { was.state is not :heaped(_) or grains[id] == was }
+  claim every id, was in old grains { has_moved_on(was, grains[id], settings) }
 
   for edit grain in grains { grain.advance(settings, edit heaps) }
 }

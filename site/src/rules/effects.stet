@@ -1,0 +1,34 @@
+// What a tick does to one grain. These are never run: the wall's claims are written in terms of
+// them.
+import ./grain { Grain, reach_of }
+import ./jolt { jolt_at }
+import ./settings { Settings }
+import ./shock { Shock }
+
+// A grain after it has felt the jolt in its own column, if there is one.
+pub spec fn jolted(grain: Grain, shock: Shock, settings: Settings) -> Grain {
+  column = grain.footing() else return grain
+  jolt = jolt_at(shock, grain.set, column) else return grain
+  var after = grain
+  after.feel(jolt, settings)
+  after
+}
+
+pub spec fn jolted_by_all(grain: Grain, shocks: [Shock], settings: Settings) -> Grain {
+  last = shocks.last() else return grain
+  jolted(jolted_by_all(grain, shocks[..shocks.size - 1], settings), last, settings)
+}
+
+// Between jolts, a grain stays in its set, lies still if it's heaped, and holds if it's held.
+pub spec fn has_moved_on(before: Grain, after: Grain, settings: Settings) -> Bool {
+  after.set == before.set
+    and (before.state is not :heaped(_) or after == before)
+    and after.is_held() == (before.is_held() or is_passing_home(before, settings))
+}
+
+spec fn is_passing_home(grain: Grain, settings: Settings) -> Bool {
+  (at, home) = (grain.at(), grain.home.point())
+  grain.state is :leaping(_) | :falling(_)
+    and grain.set == grain.home.set
+    and max((at.x - home.x).abs(), (at.y - home.y).abs()) <= reach_of(settings.cling)
+}
