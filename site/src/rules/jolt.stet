@@ -18,6 +18,9 @@ type FromFist = Int where -sets.shelf_length <= it <= sets.shelf_length
 pub data Jolt { strength: Strength, is_direct: Bool, from_fist: FromFist = 0, seed: u32 = 0 }
 
 pub fn spot_under(set: SetId, column: Column) -> Spot {
+  claim result.shelf == sets.shelf_of(set)
+  claim (result.along - sets.middle_of(set)).abs() <= shock.widest_offset
+
   Spot {
     shelf: sets.shelf_of(set),
     along: sets.middle_of(set) + (column - screen.columns / 2) * 7 / 2,

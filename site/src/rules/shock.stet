@@ -49,6 +49,31 @@ pub fn wood_between(a: Spot, b: Spot) -> Size {
   min(by_left, by_right) + (a.shelf - b.shelf).abs() * sets.shelf_spacing
 }
 
+// The length of a straight piece of one plank or one upright, if such a piece joins two spots.
+spec fn piece_between(a: Spot, b: Spot) -> Int? {
+  if a.shelf == b.shelf { return (a.along - b.along).abs() }
+  is_on_upright = a.along == b.along and (a.along == 0 or a.along == sets.shelf_length)
+  if is_on_upright { (a.shelf - b.shelf).abs() * sets.shelf_spacing } else { none }
+}
+
+// The length of a way that turns at each of some spots, or none if it leaves the wood.
+spec fn way_length(from: Spot, turns: [Spot], to: Spot) -> Int? {
+  last = turns.last() else return piece_between(from, to)
+  (try way_length(from, turns[..turns.size - 1], last)) + (try piece_between(last, to))
+}
+
+pub proof fn no_way_is_shorter(from: Spot, turns: [Spot], to: Spot) {
+  claim if way_length(from, turns, to) is some(length) { wood_between(from, to) <= length }
+
+  if turns.last() is some(last) { no_way_is_shorter(from, turns[..turns.size - 1], last) }
+}
+
+pub proof fn some_way_is_as_short(from: Spot, to: Spot) {
+  claim any along in [from.along, 0, sets.shelf_length] {
+    way_length(from, [Spot { ..from, along }, Spot { ..to, along }], to) == wood_between(from, to)
+  }
+}
+
 // `loss` is the strength that each unit of wood soaks up, and `front` is how far the shock has run.
 // `seed` decides which scraps of a picture it shakes free.
 pub type Shock {
@@ -88,7 +113,14 @@ pub fn Shock.next(self) -> Shock {
 // Whether these are the same shock, at any two moments.
 pub spec fn are_one_shock(a: Shock, b: Shock) -> Bool { b == Shock { ..a, front: b.front } }
 
-pub fn Shock.is_spent(self) -> Bool { @strength_after(@front) == 0 }
+pub fn Shock.is_spent(self) -> Bool {
+  // It's never dropped while a spot that it has yet to reach would feel it.
+  claim if result {
+    every distance: Size { distance < @front or @strength_after(distance) == 0 }
+  }
+
+  @strength_after(@front) == 0
+}
 
 // Of two spots, the one that's farther through the wood feels less, whenever the shock reaches it.
 pub proof fn weakens_with_distance(shock: Shock, front: Front, near: Spot, far: Spot) {
@@ -99,4 +131,17 @@ pub proof fn weakens_with_distance(shock: Shock, front: Front, near: Spot, far: 
 pub proof fn never_recovers(shock: Shock, near: Size, far: Size) {
   require near < far
   claim shock.strength_after(far) < shock.strength_after(near) or shock.strength_after(far) == 0
+}
+
+pub proof fn springier_wood_carries_more(
+  blow: Blow,
+  stiff: Percent,
+  springy: Percent,
+  distance: Size,
+) {
+  require stiff <= springy
+  claim every seed: u32 {
+    Shock.new(blow, stiff, seed).strength_after(distance)
+      <= Shock.new(blow, springy, seed).strength_after(distance)
+  }
 }
