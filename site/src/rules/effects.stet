@@ -2,8 +2,9 @@
 // them.
 import ./grain { Grain, reach_of }
 import ./jolt { jolt_at }
+import ./sets { SetId }
 import ./settings { Settings }
-import ./shock { Shock }
+import ./shock { Shock, heft_of }
 
 // A grain after it has felt the jolt in its own column, if there is one.
 pub spec fn jolted(grain: Grain, shock: Shock, settings: Settings) -> Grain {
@@ -31,4 +32,16 @@ spec fn is_passing_home(grain: Grain, settings: Settings) -> Bool {
   grain.state is :leaping(_) | :falling(_)
     and grain.set == grain.home.set
     and max((at.x - home.x).abs(), (at.y - home.y).abs()) <= reach_of(settings.cling)
+}
+
+pub spec fn hops_from_home(grain: Grain) -> Int { sets.hops_between(grain.set, grain.home.set) }
+
+pub spec fn has_no_wallop(shocks: [Shock]) -> Bool {
+  every shock in shocks { heft_of(shock.blow.force) != :wallop }
+}
+
+// Whether each shock is from a tap, or from a thump on this set.
+pub spec fn are_sparing(shocks: [Shock], set: SetId) -> Bool {
+  has_no_wallop(shocks)
+    and every shock in shocks { heft_of(shock.blow.force) == :tap or shock.blow.set == set }
 }

@@ -78,6 +78,24 @@ pub fn Grain.footing(self) -> Column? {
 // How close to its home a grain has to pass, to catch.
 pub fn reach_of(cling: Percent) -> Int { motion.top_speed / 2 + cling * cling / 25 }
 
+// However fast a grain falls, it's within reach of each height that it passes, on one of the two
+// ticks to either side.
+pub proof fn no_fall_skips_a_height(fall: Fall, pull: Pull, cling: Percent, y: screen.Y) {
+  spec next = fall.next(pull)
+  claim if next.at.y <= y <= fall.at.y { min(fall.at.y - y, y - next.at.y) <= reach_of(cling) }
+}
+
+pub proof fn tighter_grains_catch_and_hold_better(
+  loose: Percent,
+  tight: Percent,
+  jolt: Jolt,
+  toughness: Percent,
+) {
+  require loose <= tight
+  claim screen.cell <= reach_of(loose) <= reach_of(tight) < 3 * screen.cell
+  claim if jolt.loosens(toughness, tight) { jolt.loosens(toughness, loose) }
+}
+
 // ## Jolts
 
 pub fn Grain.feel(edit self, jolt: Jolt, settings: Settings) {

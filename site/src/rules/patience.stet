@@ -20,6 +20,14 @@ pub data Tap { offset: Offset, force: TapForce }
 pub fn mend_by_tapping(edit wall: Wall, tap: Tap, settings: Settings) {
   claim every id in 0..grain_count { is_held_at(wall.grains[id], home_of(id)) }
   claim terminates
+  claim tap_every_set.calls.size <= 30
+
+  // It has no help: each blow is the one tap, and each tick has the sliders where they were.
+  claim before Wall.strike(_, blow, springiness) {
+    blow.force == tap.force and blow.offset == tap.offset and springiness == settings.springiness
+  }
+
+  claim before Wall.tick(_, sliders) { sliders == settings }
 
   // The exception is for a column's depth overflowing, which would take 2^56 grains.
   claim never panics except [Dunes.add]

@@ -1,7 +1,7 @@
 // The whole wall: every grain, the heaps that they lie in, and the shocks that are on their way.
 import ./dice { Dice }
 import ./dunes { Dunes }
-import ./effects { has_moved_on, jolted, jolted_by_all }
+import ./effects { are_sparing, has_moved_on, has_no_wallop, hops_from_home, jolted, jolted_by_all }
 import ./grain { Grain }
 import ./home { Home, grain_count, home_of }
 import ./jolt { Jolt, jolt_at }
@@ -18,7 +18,7 @@ pub type Wall {
   blow_count: u32 = 0,
 }
   // No grain is ever lost or added, and each keeps the home that goes with its number.
-  claim @grains.size == grain_count
+  claim @grains.size == grain_count and grain_count == 36_864
   claim every id in 0..grain_count { @grains[id].home == home_of(id) }
 
 // `colors` has each grain's color. The grains that aren't held start in their own set's heap.
@@ -70,6 +70,16 @@ pub fn Wall.tick(edit self, settings: Settings) {
   // moves on.
   claim every id in 0..grain_count {
     has_moved_on(jolted_by_all(before[id], old @shocks, settings), @grains[id], settings)
+  }
+
+  // A held grain stays held through any taps, and through any thumps on its own set.
+  claim every id in 0..grain_count {
+    if before[id].is_held() and are_sparing(old @shocks, before[id].set) { @grains[id].is_held() }
+  }
+
+  // Only a wallop can take a grain farther from its own set.
+  claim if has_no_wallop(old @shocks) {
+    every id in 0..grain_count { hops_from_home(@grains[id]) <= hops_from_home(before[id]) }
   }
 
   // Taps do no harm, however many overlap, and a lone one helps. Left alone, grains come to rest.
