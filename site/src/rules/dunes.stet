@@ -25,6 +25,13 @@ pub fn Dunes.surface(self, set: SetId, column: Column) -> Int { @depth(set, colu
 
 // Drops a grain on a column, lets it roll downhill, and returns where it stops.
 pub fn Dunes.add(edit self, set: SetId, landing: Column) -> Point {
+  claim every other: SetId {
+    every place: Column {
+      @depth(other, place)
+        == (old self).depth(other, place) + Int(other == set and place == result.column())
+    }
+  }
+
   var column = landing
   for _ in 0..longest_roll { column = @downhill_from(set, column) else break }
 

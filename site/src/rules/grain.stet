@@ -75,6 +75,10 @@ pub fn Grain.footing(self) -> Column? {
   }
 }
 
+pub spec fn Grain.lies_in(self, set: SetId, column: Column) -> Bool {
+  @set == set and @state is :heaped(at) and at.column() == column
+}
+
 // How close to its home a grain has to pass, to catch.
 pub fn reach_of(cling: Percent) -> Int { motion.top_speed / 2 + cling * cling / 25 }
 
@@ -102,6 +106,7 @@ pub fn Grain.feel(edit self, jolt: Jolt, settings: Settings) {
   proved require not @is_moving()
   claim @home == old @home and @color == old @color
   claim sets.hops_between(old @set, @set) <= 1
+  claim @state is not :heaped(_)
   claim if jolt.strength <= tap_strength { is_no_worse(old self, self) }
   claim if jolt.strength <= thump_strength and jolt.is_direct and not old @is_held() {
     has_gained(old self, self)
@@ -191,6 +196,14 @@ pub fn Grain.advance(edit self, settings: Settings, edit dunes: Dunes) {
   claim @home == old @home and @color == old @color and @set == old @set
   claim is_no_worse(old self, self) and is_settling(old self, self)
   claim if old @state is :heaped(_) { self == old self }
+
+  // A column gets deeper just when the grain comes to lie in it.
+  claim every set: SetId {
+    every column: Column {
+      dunes.depth(set, column) - (old dunes).depth(set, column)
+        == Int(@lies_in(set, column)) - Int((old self).lies_in(set, column))
+    }
+  }
 
   // A grain that's leaping or falling catches just when it's near its home, and no other does.
   spec was = old self

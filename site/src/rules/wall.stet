@@ -7,7 +7,7 @@ import ./home { Home, grain_count, home_of }
 import ./jolt { Jolt, jolt_at }
 import ./progress { are_helped, are_same_grains, are_settling, are_unharmed }
 import ./screen { Column }
-import ./sets
+import ./sets { SetId }
 import ./settings { Percent, Settings }
 import ./shock { Blow, Shock, hardest_tap }
 
@@ -20,6 +20,16 @@ pub type Wall {
   // No grain is ever lost or added, and each keeps the home that goes with its number.
   claim @grains.size == grain_count and grain_count == 36_864
   claim every id in 0..grain_count { @grains[id].home == home_of(id) }
+  claim are_as_deep_as(@dunes, @grains)
+
+// Whether each column of each dune is as deep as the grains that lie in it.
+spec fn are_as_deep_as(heaps: Dunes, grains: [Grain]) -> Bool {
+  every set: SetId {
+    every column: Column {
+      heaps.depth(set, column) == grains.count(grain => grain.lies_in(set, column))
+    }
+  }
+}
 
 // `colors` has each grain's color. The grains that aren't held start in their own set's heap.
 pub fn Wall.new(colors: [u32], is_held: fn(Home) -> Bool) -> Wall {
@@ -105,6 +115,8 @@ pub fn Wall.tick(edit self, settings: Settings) {
 
 // Jolts the grains in every column that the shock's front is passing.
 fn shake(edit grains: [Grain], edit heaps: Dunes, shock: Shock, settings: Settings) {
+  proved require are_as_deep_as(heaps, grains)
+  claim are_as_deep_as(heaps, grains)
   claim are_same_grains(old grains, grains)
   claim every id, was in old grains { grains[id] == jolted(was, shock, settings) }
   claim if shock.blow.force <= hardest_tap { are_unharmed(old grains, grains) }
@@ -126,6 +138,13 @@ fn lift_columns(edit heaps: Dunes, shock: Shock) -> List<Jolt?> {
     }
   }
 
+  claim every set: SetId {
+    every column: Column {
+      heaps.depth(set, column)
+        == if jolt_at(shock, set, column) is none { (old heaps).depth(set, column) } else { 0 }
+    }
+  }
+
   jolts = List.filled_by(
     dunes.column_count,
     index => jolt_at(shock, index / screen.columns, index % screen.columns),
@@ -138,6 +157,8 @@ fn lift_columns(edit heaps: Dunes, shock: Shock) -> List<Jolt?> {
 }
 
 fn advance(edit grains: [Grain], edit heaps: Dunes, settings: Settings) {
+  proved require are_as_deep_as(heaps, grains)
+  claim are_as_deep_as(heaps, grains)
   claim are_same_grains(old grains, grains)
   claim are_unharmed(old grains, grains) and are_settling(old grains, grains)
   claim every id, was in old grains { was.state is not :heaped(_) or grains[id] == was }
