@@ -6,10 +6,11 @@ import ./repairman/repairman { Repairman, Target }
 import ./repairman/rounds { Rounds }
 import ./repairman/signals { Burst, burst_ticks }
 import ./rules/home { Home }
+import ./rules/progress { are_same_grains }
 import ./rules/sets { SetId }
 import ./rules/settings { Settings }
 import ./rules/shock { Blow, Force }
-import ./rules/tally { Tally, tally_sets }
+import ./rules/tally { Tally, is_tally_of, tally_sets }
 import ./rules/wall { Wall }
 import ./shop/cabinets { cabinets }
 import ./shop/clutter { Thing, clutter }
@@ -33,6 +34,10 @@ pub type World {
   watched: SetId = 5,
   ticks: Int = 0,
 }
+  // The tallies are never out of date, and nothing in the shop can change a grain's color.
+  claim @tallies.size == sets.count
+  claim every set, tally in @tallies { is_tally_of(tally, set, @wall.grains) }
+  claim every method { are_same_grains((old self).wall.grains, @wall.grains) }
 
 pub fn World.new() -> World {
   programs = listings.programs()
@@ -60,6 +65,8 @@ pub fn World.focus(self) -> Vec2 {
 }
 
 pub fn World.obey(edit self, order: Order) {
+  claim identical(@wall, old @wall)
+
   @rounds.interrupt(edit @repairman)
   match order {
     :point(place) => @repairman.aim_at(target_at(place))
@@ -79,6 +86,15 @@ pub fn World.obey(edit self, order: Order) {
 }
 
 pub fn World.tick(edit self, settings: Settings) {
+  // The wall is ticked once, and struck by the blow that the repairman lands, and by no other.
+  claim Wall.tick.calls.size == 1 and Wall.strike.calls.size <= 1
+  claim before Wall.tick(_, sliders) { sliders == settings }
+  claim before Wall.strike(_, blow, springiness) {
+    last Repairman.tick returned landed and landed == blow and springiness == settings.springiness
+  }
+
+  claim after Repairman.tick(_, _) returned some(_) { Wall.strike called }
+
   @ticks += 1
   @happenings.clear()
   if @works_alone { @rounds.tick(edit @repairman, @tallies) }
@@ -89,11 +105,11 @@ pub fn World.tick(edit self, settings: Settings) {
   for edit television in @televisions { television.tick(@wall.shocks, @shelves, settings) }
   for edit thing in @things { thing.tick(@wall.shocks, settings) }
   @wall.tick(settings)
-  @take_stock()
+  before = replace(edit @tallies, tally_sets(@wall))
+  @take_stock(before)
 }
 
-fn World.take_stock(edit self) {
-  before = replace(edit @tallies, tally_sets(@wall))
+fn World.take_stock(edit self, before: [Tally]) {
   for set, tally in @tallies {
     @televisions[set].play(tally)
     if tally.is_whole() and not before[set].is_whole() {

@@ -76,3 +76,12 @@ test "each blow and each mended picture is announced once" {
   expect heard.count(happening => happening == :blow(60)) == 9
   expect heard.filter(happening => happening is :mended(_)) == [:mended(5)]
 }
+
+test "each grain has the color of its home, in the program that's on its own set" {
+  world = World.new()
+  pictures = world.televisions.map(television => television.program.colors())
+  for grain in world.wall.grains {
+    Home { set, column, row } = grain.home
+    expect grain.color == pictures[set][row * 64 + column]
+  }
+}

@@ -1,4 +1,6 @@
 // How each set is getting on.
+import ./grain { Grain }
+import ./home { grain_count }
 import ./screen
 import ./sets
 import ./wall { Wall }
@@ -11,9 +13,26 @@ pub fn Tally.is_whole(self) -> Bool { @held == screen.cell_count }
 
 pub fn Tally.loose(self) -> Int { @heaped + @moving }
 
+pub spec fn is_tally_of(tally: Tally, set: Int, grains: [Grain]) -> Bool {
+  tally.held == grains.count(grain => grain.set == set and grain.is_held())
+    and tally.heaped == grains.count(grain => grain.set == set and grain.state is :heaped(_))
+    and tally.moving == grains.count(grain => grain.set == set and grain.is_moving())
+    and tally.strays == grains.count(grain => grain.set == set and grain.home.set != set)
+}
+
 pub fn tally_sets(wall: Wall) -> List<Tally> {
+  claim result.size == sets.count
+  claim every set, tally in result { is_tally_of(tally, set, wall.grains) }
+
+  // The score counts each grain once.
+  claim result.sum(tally => tally.held) == wall.grains.count(grain => grain.is_held())
+  claim result.sum(tally => tally.strays) == wall.grains.count(grain => grain.set != grain.home.set)
+  claim result.sum(tally => tally.held + tally.heaped + tally.moving) == grain_count
+
   var tallies = List.filled(sets.count, Tally {})
-  for grain in wall.grains {
+  for done, grain in wall.grains {
+    invariant tallies.sum(other => other.held + other.heaped + other.moving) == done
+
     edit tally = tallies[grain.set]
     if grain.is_stray() { tally.strays += 1 }
     match grain.state {
@@ -31,6 +50,8 @@ pub fn tally_sets(wall: Wall) -> List<Tally> {
 pub data Score { whole: Int = 0, held: Int = 0, loose: Int = 0, strays: Int = 0 }
 
 pub fn score_of(tallies: [Tally]) -> Score {
+  claim result.held + result.loose + result.strays == tallies.sum(tally => tally.held + tally.heaped + tally.moving)
+
   Score {
     whole: tallies.count(tally => tally.is_whole()),
     held: tallies.sum(tally => tally.held),
