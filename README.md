@@ -16,6 +16,8 @@ Point at a set, and the repairman rides his ladder to it. Press to wind him up, 
 - **A thump** takes up to a second. Three good ones raise about half a picture, and shake scraps out of its neighbors. His hand steadies the set that he hits.
 - **A wallop** takes longer. It throws scraps into the next set, where they swirl and sink. Strike that set, and they hop toward their own.
 
+He lands nearly four blows a second at most, and ignores any that's asked for while three are waiting. So of 20 clicks at six a second he lands 15, and he stops soon after you do.
+
 Each blow on a set improves its loose grains' aim, most of all under the fist. Once a picture is whole, it starts to play.
 
 **Gravity** changes how high grains leap and how fast they fall. **Springiness** changes how far a shock carries. **Cling** changes how near a grain has to pass, and how hard it is to shake free.

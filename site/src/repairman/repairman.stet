@@ -8,8 +8,10 @@ import ../shop/television { Television }
 const click_ticks = 12
 const swing_ticks = 4
 const recoil_ticks = 9
-const most_waiting = 3
 const shoulder_height = 200
+
+// He ignores any more blows than this, so that he stops soon after the clicking does.
+const most_waiting = 3
 
 pub data Target { set: SetId, offset: Offset = 0 }
 
@@ -33,6 +35,9 @@ pub type Repairman {
   blows: List<Blow> = [],
   arm: Arm = :free,
 }
+  claim if @arm is :swinging(_) { not @blows.is_empty() }
+  // Only asking for a blow, or landing one, changes those that are waiting.
+  claim every method except [strike, let_fly, tick, swing] { @blows == (old self).blows }
 
 pub fn Repairman.new() -> Repairman { Repairman {} }
 
@@ -43,26 +48,59 @@ pub fn Repairman.facing(self) -> F32 { F32(-@side.sign()) }
 
 pub fn Repairman.aim_at(edit self, target: Target) { @target = target }
 
-pub fn Repairman.wind_up(edit self) { @wound_ticks = @wound_ticks else 0 }
+pub fn Repairman.wind_up(edit self) {
+  claim if old @wound_ticks is none { @wound_ticks == 0 }
+
+  @wound_ticks = @wound_ticks else 0
+}
 
 // How hard he'd hit now, if he's winding up.
 pub fn Repairman.force(self) -> Force? {
+  // A press of up to a fifth of a second is a tap, and none of up to a second is a wallop.
+  claim (result is none) == (@wound_ticks is none)
+  claim if @wound_ticks is some(held) and result is some(force) {
+    (held > 12 or heft_of(force) == :tap) and (held > 60 or heft_of(force) != :wallop)
+  }
+
   ticks = try @wound_ticks
   (least_force + (ticks - click_ticks) * 5 / 6).clamp(least_force, most_force)
 }
 
 pub fn Repairman.let_fly(edit self) {
+  claim if old @force() is some(force) {
+    has_taken_on(old self, force, self)
+  } else {
+    @blows == old @blows
+  }
+
   if @force() is some(force) { @strike(force) }
 }
 
 pub fn Repairman.strike(edit self, force: Force) {
+  claim has_taken_on(old self, force, self)
+
   @relax()
   if @blows.size < most_waiting {
     @blows.push(Blow { set: @target.set, offset: @target.offset, force })
   }
 }
 
-pub fn Repairman.relax(edit self) { @wound_ticks = none }
+// A blow goes to the back of the line, aimed where he's pointed, unless three are waiting already.
+spec fn has_taken_on(before: Repairman, force: Force, after: Repairman) -> Bool {
+  blow = Blow { set: before.target.set, offset: before.target.offset, force }
+  after.force() is none
+    and if before.blows.size < 3 {
+      after.blows == before.blows + [blow]
+    } else {
+      after.blows == before.blows
+    }
+}
+
+pub fn Repairman.relax(edit self) {
+  claim @force() is none
+
+  @wound_ticks = none
+}
 
 // He takes a moment to enjoy his work, unless he's given more.
 pub fn Repairman.admire(edit self) { @admiring_ticks = 150 }
@@ -77,6 +115,10 @@ pub fn Repairman.is_busy(self) -> Bool {
 
 // Returns the blow that lands in this tick, if one does.
 pub fn Repairman.tick(edit self, televisions: [Television]) -> Blow? {
+  // He only lands the blow that has waited longest, and it stops waiting just when it lands.
+  claim if result is some(blow) { old @blows == [blow] + @blows } else { @blows == old @blows }
+  claim @wound_ticks == (old @wound_ticks).map(ticks => ticks + 1)
+
   @wound_ticks = @wound_ticks.map(ticks => ticks + 1)
   job = @job()
   has_arrived = @ride_to(job, job.place(televisions))
