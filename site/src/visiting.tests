@@ -59,6 +59,11 @@ pub fn hold(tab: BrowserTab, x: Int, y: Int, time: Duration) {
   tab.pointer_up()
 }
 
+pub fn touch(tab: BrowserTab, x: Int, y: Int) {
+  (left, top) = on_canvas(tab, x, y)
+  tab.finger_down(css("canvas"), left, top)
+}
+
 // The numbers of grains that the page says are home, loose and astray.
 pub fn counts(tab: BrowserTab) -> List<Int> {
   tab.texts(css(".score small"))[0]

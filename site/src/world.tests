@@ -52,6 +52,20 @@ test "he drops his own wind-up when a person points, and waits for them" {
   expect world.tallies == before and world.repairman.target.set == 0
 }
 
+test "a click is a tap, even if he was winding up for a thump of his own" {
+  var world = World.new(), heard = List<Happening>()
+  world.run(155)
+  expect (world.repairman.force() else 0) > 30
+  world.obey(:wind_up)
+  world.obey(:let_fly)
+  for _ in 0..60 {
+    world.run(1)
+    heard.extend(world.happenings)
+  }
+
+  expect heard == [:blow(20)]
+}
+
 test "he never lets fly for a person who's still holding" {
   var world = World.new()
   before = world.tallies

@@ -12,3 +12,12 @@ pub const commands: List<Command<Order>> = [
   Command { id: Order.strike(58), label: "Thump", keys: "2" },
   Command { id: Order.strike(most_force), label: "Wallop", keys: "3" },
 ]
+
+test "the keys 1, 2 and 3 give a tap, a thump and a wallop, and no other key strikes" {
+  blows = commands.filter_map(command => {
+    :strike(force) = command.id else return none
+    "{command.keys} {shock.heft_of(force).name}"
+  })
+
+  expect blows == ["1 tap", "2 thump", "3 wallop"]
+}

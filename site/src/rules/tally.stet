@@ -50,7 +50,8 @@ pub fn tally_sets(wall: Wall) -> List<Tally> {
 pub data Score { whole: Int = 0, held: Int = 0, loose: Int = 0, strays: Int = 0 }
 
 pub fn score_of(tallies: [Tally]) -> Score {
-  claim result.held + result.loose + result.strays == tallies.sum(tally => tally.held + tally.heaped + tally.moving)
+  claim result.held + result.loose + result.strays
+    == tallies.sum(tally => tally.held + tally.heaped + tally.moving)
 
   Score {
     whole: tallies.count(tally => tally.is_whole()),

@@ -1,0 +1,74 @@
+// Which blow each key, click and touch lands. The same blows always leave the same grains at home,
+// so these tests compare the page's counts with those of a wall that's struck directly.
+import test_tabs { css, wait }
+import ./rules/settings { Settings }
+import ./rules/shock { Blow }
+import ./visiting { color, counts, hold, is_amber, look, open_shop, touch }
+import ./world { World }
+
+with test_tabs
+
+// The numbers of grains that are home, loose and astray, once one blow has settled.
+fn counts_after(blow: Blow, settings: Settings = Settings {}) -> List<Int> {
+  var wall = copy World.new().wall
+  wall.strike(blow, settings.springiness)
+  while not wall.shocks.is_empty() or wall.grains.any(grain => grain.is_moving()) {
+    wall.tick(settings)
+  }
+
+  home = wall.grains.count(grain => grain.is_held())
+  astray = wall.grains.count(grain => grain.is_stray())
+  [home, 36_864 - home - astray, astray]
+}
+
+test "the keys 1, 2 and 3 land a tap, a thump and a wallop" {
+  set_time_limit(180s)
+  (key, force, settling) = each(("1", 24, 2s), ("2", 58, 3s), ("3", 100, 8s))
+  tab = open_shop()
+  tab.press(key)
+  wait(settling)
+  expect counts(tab) == counts_after(Blow { set: 5, offset: -70, force })
+}
+
+test "a click lands a tap where it points, with the sliders as they're set" {
+  set_time_limit(120s)
+  tab = open_shop()
+  tab.type("Gravity", "70")
+  tab.type("Springiness", "90")
+  tab.type("Cling", "80")
+  hold(tab, 1160, 760, 200ms)
+  wait(3s)
+  sliders = Settings { gravity: 70, springiness: 90, cling: 80 }
+  expect counts(tab) == counts_after(Blow { set: 10, offset: 120, force: 20 }, sliders)
+}
+
+test "a press that the browser cancels lands nothing, and the next touch is still a tap" {
+  set_time_limit(120s)
+  tab = open_shop()
+  before = counts(tab)
+  touch(tab, 600, 480)
+  wait(1s)
+  look(tab)
+  expect is_amber(color(tab, 670, 308))  // This is his gauge.
+  tab.cancel_touch()
+  wait(1s)
+  look(tab)
+  expect not is_amber(color(tab, 670, 308)) and counts(tab) == before
+
+  touch(tab, 480, 480)
+  tab.finger_up()
+  wait(2s)
+  expect counts(tab) == counts_after(Blow { set: 5, offset: -120, force: 20 })
+}
+
+test "a right click lands nothing" {
+  set_time_limit(120s)
+  tab = open_shop()
+  before = counts(tab)
+  tab.right_click(css("canvas"))
+  wait(2s)
+  expect counts(tab) == before
+  tab.click(css("canvas"))
+  wait(2s)
+  expect counts(tab) != before
+}
