@@ -5,7 +5,7 @@ import graphics
 import shading { Camera2d, vec2 }
 import widgets/shortcuts
 import ./camera { Camera }
-import ./controls { Order }
+import ./controls { Order, while_paused }
 import ./page/counter { Counter }
 import ./page/keys
 import ./page/sound
@@ -63,7 +63,10 @@ task play {
     if unspent < tick_seconds { continue }
 
     given = replace(edit @orders, [])
-    if @has_gpu != true { continue }
+    if @has_gpu != true {
+      for order in given.filter_map(while_paused) { world.obey(order) }
+      continue
+    }
 
     for order in given { world.obey(order) }
     while unspent >= tick_seconds {

@@ -15,6 +15,16 @@ pub type Order =
   | strike(Force)
   | work_alone(Bool)
 
+// What an order comes to while the shop is paused. No blow is saved up for later, but a press that
+// has ended mustn't leave him winding up, and the switch has to mean what it shows.
+pub fn while_paused(order: Order) -> Order? {
+  match order {
+    :let_fly | :relax => :relax
+    :work_alone(_) => order
+    :point(_) | :wind_up | :step(_, _) | :strike(_) => none
+  }
+}
+
 // The set that a place belongs to. A plank goes with the sets that stand on it.
 pub fn target_at(place: Vec2) -> Target {
   var shelf = 0

@@ -3,7 +3,7 @@
 import test_tabs { css, wait }
 import ./rules/settings { Settings }
 import ./rules/shock { Blow }
-import ./visiting { color, counts, hold, is_amber, look, open_shop, touch }
+import ./visiting { color, counts, hold, is_amber, look, open_shop, point_at, touch }
 import ./world { World }
 
 with test_tabs
@@ -71,4 +71,32 @@ test "a right click lands nothing" {
   tab.click(css("canvas"))
   wait(2s)
   expect counts(tab) != before
+}
+
+test "a press that ends while the GPU is away lands nothing, and the next click is still a tap" {
+  set_time_limit(120s)
+  tab = open_shop()
+  point_at(tab, 480, 480)
+  tab.pointer_down()
+  wait(200ms)
+  tab.lose_gpu(1s)
+  wait(200ms)
+  tab.pointer_up()
+  tab.press("3")
+  wait(4s)
+  hold(tab, 480, 480, 100ms)
+  wait(2s)
+  expect counts(tab) == counts_after(Blow { set: 5, offset: -120, force: 20 })
+}
+
+test "he heeds the switch for working alone, even if it's flipped while the GPU is away" {
+  set_time_limit(120s)
+  was_on = each(true, false)
+  tab = open_shop(works_alone: was_on)
+  before = counts(tab)
+  tab.lose_gpu(1s)
+  wait(200ms)
+  tab.click("Works alone")
+  wait(6s)
+  expect (counts(tab) == before) == was_on
 }
