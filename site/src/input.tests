@@ -8,6 +8,12 @@ import ./world { World }
 
 with test_tabs
 
+const titles = [
+  ["weather", "western", "moon shot", "test card"],
+  ["cartoon", "news", "football", "cooking show"],
+  ["nature film", "monster movie", "regatta", "ballet"],
+]
+
 // The numbers of grains that are home, loose and astray, once one blow has settled.
 fn counts_after(blow: Blow, settings: Settings = Settings {}) -> List<Int> {
   var wall = copy World.new().wall
@@ -59,6 +65,29 @@ test "a press that the browser cancels lands nothing, and the next touch is stil
   tab.finger_up()
   wait(2s)
   expect counts(tab) == counts_after(Blow { set: 5, offset: -120, force: 20 })
+}
+
+test "pointing at each set, or stepping to it, brings up its own ticket" {
+  set_time_limit(120s)
+  (tab, wall) = (open_shop(), World.new().wall)
+  tickets = List.filled_by(12, set => {
+    missing = wall.grains.count(grain => grain.home.set == set and not grain.is_held())
+    "At the {titles[set / 4][set % 4]}: {missing.with_commas()} grains to go."
+  })
+
+  for set, ticket in tickets {
+    point_at(tab, 235 + set % 4 * 390, 200 + set / 4 * 280)
+    wait(100ms)
+    expect tab.texts(css(".job")) == [ticket]
+  }
+
+  for (key, set) in [
+    ("right", 11), ("down", 11), ("up", 7), ("left", 6), ("down", 10), ("right", 11),
+  ] {
+    tab.press(key)
+    wait(100ms)
+    expect tab.texts(css(".job")) == [tickets[set]]
+  }
 }
 
 test "a right click lands nothing" {

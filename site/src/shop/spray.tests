@@ -1,0 +1,26 @@
+import ../controls { target_at }
+import ../rules/settings { Settings }
+import ../world { World }
+
+test "each thrown grain is drawn in its color, from the set that it left to the one that it joins" {
+  var world = World.new(), departures = 0, arrivals = 0
+  world.obey(:strike(100))
+  for _ in 0..120 {
+    world.tick(Settings {})
+    thrown = world.wall.grains.filter(grain => grain.state is :crossing(_, _))
+    specks = specks_of(world.wall.grains, world.televisions)
+    expect specks.map(speck => speck.color) == thrown.map(grain => grain.color)
+    for k, grain in thrown {
+      :crossing(from, leap) = grain.state else panic("it was thrown")
+      if leap.ticks_left == leap.ticks - 1 {
+        expect target_at(specks[k].at).set == from
+        departures += 1
+      } else if leap.ticks_left == 0 {
+        expect target_at(specks[k].at).set == grain.set
+        arrivals += 1
+      }
+    }
+  }
+
+  expect departures > 1000 and arrivals > 1000
+}
