@@ -50,6 +50,10 @@ test "he drops his own wind-up when a person points, and waits for them" {
   world.obey(:point(vec2(100, 100)))
   world.run(590)
   expect world.tallies == before and world.repairman.target.set == 0
+
+  // After ten seconds he goes back to work.
+  world.run(20)
+  expect world.repairman.is_busy()
 }
 
 test "a click is a tap, even if he was winding up for a thump of his own" {
