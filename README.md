@@ -13,7 +13,7 @@ It's written in Stet, and needs a browser that has WebGPU.
 Point at a set, and the repairman rides his ladder to it. Press to wind him up, and let go to land the blow. Or use the arrow keys, with 1, 2 and 3.
 
 - **A tap** is a click. It's slow work, and harms nothing.
-- **A thump** takes up to a second. Three good ones raise about half a picture, and shake scraps out of its neighbors. His hand steadies the set that he hits.
+- **A thump** takes up to about a second. Three good ones raise about half a picture, and shake scraps out of its neighbors. His hand steadies the set that he hits.
 - **A wallop** takes longer. It throws scraps into the next set, where they swirl and sink. Strike that set, and they hop toward their own.
 
 He lands nearly four blows a second at most, and ignores any that's asked for while three are waiting. So of 20 clicks at six a second he lands 15, and he stops soon after you do.
@@ -26,21 +26,40 @@ Leave him for ten seconds and he works alone. He mends the wall in about six min
 
 ## The rules
 
-The rules are in site/src/rules, and keep their state in whole numbers. These are proved:
+The rules are in site/src/rules, and keep their state in whole numbers.
+
+### Proved
 
 - **No grain is ever lost.** There are always 36,864. Each is inside a screen or on its way between two, which its type ensures.
 - **Every grain keeps its color and has exactly one home,** which no other grain shares. A grain can only be held in its own set.
-- **Shocks weaken with distance.** Of two spots, the one that's farther from the blow through the wood feels less of it, if the nearer feels any. Measuring that distance, along planks and uprights, is only tested.
-- **A grain that's leaping from a heap, or falling, catches if a tick finds it within reach of its home.** No other grain catches.
-- **Taps never shake a grain free,** however many overlap. Only a jolt that's harder than any thump can take a grain farther from its own set.
+- **Shocks weaken with distance.** Of any two columns of grains that a shock jolts, on any shelves, the one that's farther from the blow gets the weaker jolt. The distance is that of the shortest way along planks and uprights. Each grain at rest feels its own column's jolts, and no others.
+- **A grain that's leaping from a heap, or falling, catches if a tick finds it within reach of its home.** No other grain catches. That reach is from one to three cells, and no fall is fast enough to skip over it.
+- **Taps never shake a grain free,** however many overlap, and nor do thumps on the grain's own set. Only a wallop can take a grain farther from its own set.
 - **Patient tapping always brings every picture back.** Start from any state of the wall, with the sliders anywhere, and leave them there. Let it settle, and then give each set in turn the same tap, waiting for the grains each time. Within 30 rounds, every grain is held at its home. patience.stet proves that of the same `strike` and `tick` that the page runs.
+- **More springiness never weakens a shock, and more cling never shortens a grain's reach or loosens its hold.**
+- **Each dune is as deep as the grains that lie in it.**
+- **The tallies are right.** Each set's counts of held, heaped, moving and stray grains are never out of date. Those that are home, loose and astray add up to 36,864.
+- **A press of up to 12 ticks, or a fifth of a second, is a tap,** and none of up to a second is a wallop.
+- **The repairman lands only blows that he's asked for,** by you or by his own rounds, each at most once, in order, and as it was aimed. He ignores one just when three are waiting, and forgets no other. The wall gets each blow that he lands, and no others.
 
-These are only tested:
+### Where the proofs stop
 
-- How much a blow raises, shakes free or throws, and what each slider does.
-- That each dune is as deep as the grains in it.
-- That the repairman lands the blows he's asked for, and that he mends the wall alone with the sliders at their middles.
-- What the page shows. app.tests reads its text, and looks in the picture for heaps, held grains, flying scraps, cabinets, shelves, shocks, the repairman, his gauge and the cat.
+- They begin at the repairman. Which order a key, a press or a switch gives him is only tested.
+- His ride isn't proved, so it's only tested that a waiting blow does land, and how soon.
+- They end at the grains and their tallies. Nothing about the picture or the page's text is proved.
+- They say that a farther jolt is weaker, and not how many grains it frees, which is partly luck.
+- They take the sets' places along the shelves, and the grains' first colors, as given.
+- They cover calls that return. Patient tapping is also proved to end, and not to panic unless a column is 2^56 grains deep. Elsewhere, an index or a range that the compiler couldn't prove is checked at run time.
+
+### Only tested
+
+- How much a blow raises, shakes free or throws, how hard it jolts each set, and how much each slider does.
+- That each grain starts with the color of its home in its set's program.
+- That the repairman reaches any set and lands a blow within a second and a half, keeps up with one every 16 ticks, and lands 15 of 20 at six a second.
+- That he waits ten seconds for you, and mends the wall alone with the sliders at their middles.
+- The controls, in input.tests. The keys 1, 2 and 3 land a tap, a thump and a wallop, and a click or a touch lands a tap. The pointer and the arrows choose the right set. A right click lands nothing, and nor does a press that the browser cancels, or one that ends while the GPU is away.
+- That every grain is sent to the GPU once, in its color, for the screen that it's in or the air between two. pictures.tests then looks at over twenty points of each of the twelve screens, as the shop opens.
+- The rest of what the page shows. app.tests reads its text, and looks in the picture for a rising newsreader, flying scraps, cabinets, shelves, shocks, the repairman, his gauge and the cat.
 
 The sound is only checked to run without an error. The page has only been run on Chromium's software GPU.
 
@@ -55,6 +74,6 @@ The sound is only checked to run without an error. The page has only been run on
 | shop/, repairman/ | The furniture and the man |
 | app.stet, page/ | The page, its controls and its sound |
 
-The grains move on the CPU, and the GPU only draws. So if a browser takes its GPU away, the shop waits and loses nothing.
+The grains move on the CPU, and the GPU only draws. So if a browser takes its GPU away, the shop waits and loses nothing. Blows that are asked for meanwhile are ignored, but the sliders and switches still count.
 
 The page uses Stet's look and its shortcuts widget, with the browser's own sliders and switches. It has no tables, dialogs or menus for the other parts to serve.
