@@ -1,7 +1,8 @@
 // What a tick does to one grain. These are never run: the wall's claims are written in terms of
 // them.
 import ./grain { Grain, reach_of }
-import ./jolt { jolt_at }
+import ./jolt { Jolt, jolt_at }
+import ./screen { Column }
 import ./sets { SetId }
 import ./settings { Settings }
 import ./shock { Shock, heft_of }
@@ -10,6 +11,12 @@ import ./shock { Shock, heft_of }
 pub spec fn jolted(grain: Grain, shock: Shock, settings: Settings) -> Grain {
   column = grain.footing() else return grain
   jolt = jolt_at(shock, grain.set, column) else return grain
+  after_feeling(grain, jolt, settings)
+}
+
+pub spec fn after_feeling(grain: Grain, jolt: Jolt, settings: Settings) -> Grain {
+  require not grain.is_moving()
+
   var after = grain
   after.feel(jolt, settings)
   after
@@ -18,6 +25,26 @@ pub spec fn jolted(grain: Grain, shock: Shock, settings: Settings) -> Grain {
 pub spec fn jolted_by_all(grain: Grain, shocks: [Shock], settings: Settings) -> Grain {
   last = shocks.last() else return grain
   jolted(jolted_by_all(grain, shocks[..shocks.size - 1], settings), last, settings)
+}
+
+pub proof fn jolts_empty_their_columns(
+  before: [Grain],
+  after: [Grain],
+  shock: Shock,
+  settings: Settings,
+  set: SetId,
+  column: Column,
+) {
+  require after.size == before.size
+  require every id, was in before { after[id] == jolted(was, shock, settings) }
+
+  spec depth = before.count(grain => grain.lies_in(set, column))
+  claim after.count(grain => grain.lies_in(set, column))
+    == if jolt_at(shock, set, column) is none { depth } else { 0 }
+
+  if before.size > 0 {
+    jolts_empty_their_columns(before[1..], after[1..], shock, settings, set, column)
+  }
 }
 
 // Between jolts, a grain stays in its set, lies still if it's heaped, and holds if it's held.

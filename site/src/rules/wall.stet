@@ -1,7 +1,10 @@
 // The whole wall: every grain, the heaps that they lie in, and the shocks that are on their way.
 import ./dice { Dice }
 import ./dunes { Dunes }
-import ./effects { are_sparing, has_moved_on, has_no_wallop, hops_from_home, jolted, jolted_by_all }
+import ./effects {
+  after_feeling, are_sparing, has_moved_on, has_no_wallop, hops_from_home, jolted, jolted_by_all,
+  jolts_empty_their_columns,
+}
 import ./grain { Grain }
 import ./home { Home, grain_count, home_of }
 import ./jolt { Jolt, jolt_at }
@@ -123,6 +126,29 @@ fn shake(edit grains: [Grain], edit heaps: Dunes, shock: Shock, settings: Settin
   claim if shock.blow.force <= hardest_tap { are_helped(shock, old grains, grains) }
 
   jolts = lift_columns(edit heaps, shock)
+  jolt_grains(edit grains, jolts, settings)
+
+  // No grain is left lying in a column that was jolted, and the other columns keep theirs.
+  prove every set: SetId {
+    every column: Column {
+      heaps.depth(set, column) == grains.count(grain => grain.lies_in(set, column))
+    }
+  } by {
+    jolts_empty_their_columns(old grains, grains, shock, settings, set, column)
+  }
+}
+
+fn jolt_grains(edit grains: [Grain], jolts: [Jolt?], settings: Settings) {
+  require jolts.size == dunes.column_count
+  claim every id, was in old grains {
+    grains[id]
+      == if was.footing() is some(column) and jolts[dunes.index_of(was.set, column)] is some(jolt) {
+        after_feeling(was, jolt, settings)
+      } else {
+        was
+      }
+  }
+
   for edit grain in grains {
     column = grain.footing() else continue
     if jolts[dunes.index_of(grain.set, column)] is some(jolt) { grain.feel(jolt, settings) }
