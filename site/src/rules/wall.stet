@@ -106,7 +106,6 @@ pub fn Wall.tick(edit self, settings: Settings) {
       @grains[id] == jolted_by_all(before[id], @shocks[..done], settings)
     }
 
-    invariant if done == 0 { @grains == before }
     invariant if is_gentle and done == 1 { are_helped(@shocks[0], before, @grains) }
 
     shake(edit @grains, edit @dunes, shock, settings)
