@@ -52,6 +52,7 @@ pub spec fn has_moved_on(before: Grain, after: Grain, settings: Settings) -> Boo
   after.set == before.set
     and (before.state is not :heaped(_) or after == before)
     and after.is_held() == (before.is_held() or is_passing_home(before, settings))
+    and not has_slipped_past(before, after, settings)
 }
 
 spec fn is_passing_home(grain: Grain, settings: Settings) -> Bool {
@@ -59,6 +60,14 @@ spec fn is_passing_home(grain: Grain, settings: Settings) -> Bool {
   grain.state is :leaping(_) | :falling(_)
     and grain.set == grain.home.set
     and max((at.x - home.x).abs(), (at.y - home.y).abs()) <= reach_of(settings.cling)
+}
+
+// Whether a grain has leaped or fallen past its home, within reach, and is still in the air.
+pub spec fn has_slipped_past(before: Grain, after: Grain, settings: Settings) -> Bool {
+  before.state is :leaping(_) | :falling(_)
+    and before.set == before.home.set
+    and after.is_moving()
+    and screen.comes_within(before.at(), after.at(), reach_of(settings.cling), before.home.point())
 }
 
 pub spec fn hops_from_home(grain: Grain) -> Int { sets.hops_between(grain.set, grain.home.set) }

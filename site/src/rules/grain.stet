@@ -1,6 +1,7 @@
 // One grain: how it's jolted, how it moves, and when it catches.
 import ./dice { Dice }
 import ./dunes { Dunes }
+import ./effects { has_slipped_past }
 import ./home { Home }
 import ./jolt { Jolt, tap_strength, thump_strength }
 import ./motion { Fall, Leap, Pull, Swirl, pull_of }
@@ -210,6 +211,7 @@ pub fn Grain.advance(edit self, settings: Settings, edit dunes: Dunes) {
   spec is_near =
     was.set == was.home.set and was.at().is_within(reach_of(settings.cling), was.home.point())
   claim @is_held() == (was.is_held() or (was.state is :leaping(_) | :falling(_) and is_near))
+  claim not has_slipped_past(was, self, settings)
 
   match @state {
     :held(glint) => if glint > 0 { @state = :held(glint - 1) }
