@@ -33,7 +33,7 @@ The rules are in site/src/rules, and keep their state in whole numbers.
 - **No grain is ever lost.** There are always 36,864. Each is inside a screen or on its way between two, which its type ensures.
 - **Every grain keeps its color and has exactly one home,** which no other grain shares. A grain can only be held in its own set.
 - **Shocks weaken with distance.** Of any two columns of grains that a shock jolts, on any shelves, the one that's farther from the blow gets the weaker jolt. The distance is that of the shortest way along planks and uprights. Each grain at rest feels its own column's jolts, and no others.
-- **A grain that's leaping from a heap, or falling, catches if a tick finds it within reach of its home.** No other grain catches. That reach is from one to three cells, and no fall is fast enough to skip over it.
+- **A grain that's leaping from a heap, or falling, never flies on past its home.** It catches if it comes within reach, even on the straight way between two ticks. No other grain catches. That reach is from one to three cells.
 - **Taps never shake a grain free,** however many overlap, and nor do thumps on the grain's own set. Only a wallop can take a grain farther from its own set.
 - **Patient tapping always brings every picture back.** Start from any state of the wall, with the sliders anywhere, and leave them there. Let it settle, and then give each set in turn the same tap, waiting for the grains each time. Within 30 rounds, every grain is held at its home. patience.stet proves that of the same `strike` and `tick` that the page runs.
 - **More springiness never weakens a shock, and more cling never shortens a grain's reach or loosens its hold.**

@@ -2,6 +2,8 @@
 // them.
 import ./grain { Grain, reach_of }
 import ./jolt { Jolt, jolt_at }
+import ./motion { pull_of }
+import ./passing { comes_within }
 import ./screen { Column }
 import ./sets { SetId }
 import ./settings { Settings }
@@ -51,23 +53,23 @@ pub proof fn jolts_empty_their_columns(
 pub spec fn has_moved_on(before: Grain, after: Grain, settings: Settings) -> Bool {
   after.set == before.set
     and (before.state is not :heaped(_) or after == before)
-    and after.is_held() == (before.is_held() or is_passing_home(before, settings))
-    and not has_slipped_past(before, after, settings)
+    and catches_rightly(before, after, settings)
 }
 
-spec fn is_passing_home(grain: Grain, settings: Settings) -> Bool {
-  (at, home) = (grain.at(), grain.home.point())
-  grain.state is :leaping(_) | :falling(_)
-    and grain.set == grain.home.set
-    and max((at.x - home.x).abs(), (at.y - home.y).abs()) <= reach_of(settings.cling)
-}
+// Only a grain that's leaping or falling in its own set can catch, and only if its step takes it
+// within reach of home. It does if it starts within reach, and it never flies on past.
+pub spec fn catches_rightly(before: Grain, after: Grain, settings: Settings) -> Bool {
+  if before.set != before.home.set { return not after.is_held() }
+  to = match before.state {
+    :leaping(leap) => if leap.next() is some(next) { next.at() } else { leap.to }
+    :falling(fall) => fall.next(pull_of(settings.gravity)).at
+    else => return after.is_held() == before.is_held()
+  }
 
-// Whether a grain has leaped or fallen past its home, within reach, and is still in the air.
-pub spec fn has_slipped_past(before: Grain, after: Grain, settings: Settings) -> Bool {
-  before.state is :leaping(_) | :falling(_)
-    and before.set == before.home.set
-    and after.is_moving()
-    and screen.comes_within(before.at(), after.at(), reach_of(settings.cling), before.home.point())
+  (from, home, reach) = (before.at(), before.home.point(), reach_of(settings.cling))
+  is_near = max((from.x - home.x).abs(), (from.y - home.y).abs()) <= reach
+  if after.is_held() { return is_near or comes_within(from, to, reach, home) }
+  not is_near and not (after.is_moving() and comes_within(from, after.at(), reach, home))
 }
 
 pub spec fn hops_from_home(grain: Grain) -> Int { sets.hops_between(grain.set, grain.home.set) }

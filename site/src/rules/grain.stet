@@ -1,10 +1,11 @@
 // One grain: how it's jolted, how it moves, and when it catches.
 import ./dice { Dice }
 import ./dunes { Dunes }
-import ./effects { has_slipped_past }
+import ./effects { catches_rightly }
 import ./home { Home }
 import ./jolt { Jolt, tap_strength, thump_strength }
 import ./motion { Fall, Leap, Pull, Swirl, pull_of }
+import ./passing { passes_within }
 import ./progress { has_gained, is_no_worse, is_settling }
 import ./screen { Column, Point }
 import ./sets { SetId, Side }
@@ -81,14 +82,7 @@ pub spec fn Grain.lies_in(self, set: SetId, column: Column) -> Bool {
 }
 
 // How close to its home a grain has to pass, to catch.
-pub fn reach_of(cling: Percent) -> Int { motion.top_speed / 2 + cling * cling / 25 }
-
-// However fast a grain falls, it's within reach of each height that it passes, on one of the two
-// ticks to either side.
-pub proof fn no_fall_skips_a_height(fall: Fall, pull: Pull, cling: Percent, y: screen.Y) {
-  spec next = fall.next(pull)
-  claim if next.at.y <= y <= fall.at.y { min(fall.at.y - y, y - next.at.y) <= reach_of(cling) }
-}
+pub fn reach_of(cling: Percent) -> Int { screen.cell + cling * cling / 25 }
 
 pub proof fn tighter_grains_catch_and_hold_better(
   loose: Percent,
@@ -206,12 +200,7 @@ pub fn Grain.advance(edit self, settings: Settings, edit dunes: Dunes) {
     }
   }
 
-  // A grain that's leaping or falling catches just when it's near its home, and no other does.
-  spec was = old self
-  spec is_near =
-    was.set == was.home.set and was.at().is_within(reach_of(settings.cling), was.home.point())
-  claim @is_held() == (was.is_held() or (was.state is :leaping(_) | :falling(_) and is_near))
-  claim not has_slipped_past(was, self, settings)
+  claim catches_rightly(old self, self, settings)
 
   match @state {
     :held(glint) => if glint > 0 { @state = :held(glint - 1) }
@@ -228,8 +217,8 @@ pub fn Grain.advance(edit self, settings: Settings, edit dunes: Dunes) {
   }
 }
 
-fn Grain.catches_at(self, at: Point, cling: Percent) -> Bool {
-  not @is_stray() and at.is_within(reach_of(cling), @home.point())
+fn Grain.catches_between(self, from: Point, to: Point, cling: Percent) -> Bool {
+  not @is_stray() and passes_within(from, to, reach_of(cling), @home.point())
 }
 
 // It remembers some of the way, in case it's shaken free again.
@@ -240,8 +229,8 @@ fn Grain.take_hold(edit self) {
 }
 
 fn Grain.rise(edit self, leap: Leap, settings: Settings) {
-  if @catches_at(leap.at(), settings.cling) { return @take_hold() }
   @state = if leap.next() is some(next) { :leaping(next) } else { :falling(leap.fall()) }
+  if @catches_between(leap.at(), @at(), settings.cling) { @take_hold() }
 }
 
 fn Grain.fly(edit self, from: SetId, leap: Leap) {
@@ -263,10 +252,8 @@ fn Grain.whirl(edit self, swirl: Swirl) {
 }
 
 fn Grain.drop(edit self, fall: Fall, settings: Settings, edit dunes: Dunes) {
-  if @catches_at(fall.at, settings.cling) { return @take_hold() }
-  @state = if fall.at.y <= dunes.surface(@set, fall.at.column()) {
-    :heaped(dunes.add(@set, fall.at.column()))
-  } else {
-    :falling(fall.next(pull_of(settings.gravity)))
-  }
+  has_landed = fall.at.y <= dunes.surface(@set, fall.at.column())
+  next = if has_landed { fall } else { fall.next(pull_of(settings.gravity)) }
+  if @catches_between(fall.at, next.at, settings.cling) { return @take_hold() }
+  @state = if has_landed { :heaped(dunes.add(@set, fall.at.column())) } else { :falling(next) }
 }

@@ -2,7 +2,7 @@
 import ./screen { Point }
 import ./settings { Percent }
 
-// No grain falls so far in a tick that it could skip past its home.
+// No grain falls farther than this in a tick.
 pub const top_speed = 2 * screen.cell
 
 pub const longest_leap = 120

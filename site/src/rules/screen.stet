@@ -30,21 +30,6 @@ pub fn Point.is_within(self, reach: Int, other: Point) -> Bool {
   (@x - other.x).abs() <= reach and (@y - other.y).abs() <= reach
 }
 
-// Whether any place on the straight way between two points is within reach of a goal.
-pub spec fn comes_within(from: Point, to: Point, reach: Int, goal: Point) -> Bool {
-  opaque
-  any share: Share { is_within_after(share, from, to, reach, goal) }
-}
-
-// A fraction from 0 to 1.
-data Share { part: Int, whole: Int } where 0 <= part <= whole and whole > 0
-
-spec fn is_within_after(share: Share, from: Point, to: Point, reach: Int, goal: Point) -> Bool {
-  (part, whole) = (share.part, share.whole)
-  ((from.x - goal.x) * whole + (to.x - from.x) * part).abs() <= reach * whole
-    and ((from.y - goal.y) * whole + (to.y - from.y) * part).abs() <= reach * whole
-}
-
 // Where something that was headed for (x, y) ends up, after bouncing off the sides and the top.
 pub fn rebound(x: Int, y: Int) -> Point {
   nearest_point(min(x.abs(), 2 * width - x.abs()), min(y, 2 * height - y))
