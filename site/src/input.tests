@@ -67,6 +67,19 @@ test "a press that the browser cancels lands nothing, and the next touch is stil
   expect counts(tab) == counts_after(Blow { set: 5, offset: -120, force: 20 })
 }
 
+test "a brief touch is a tap, though another finger has been resting on the picture" {
+  set_time_limit(120s)
+  tab = open_shop()
+  touch(tab, 600, 480)
+  wait(1500ms)
+  touch(tab, 1160, 760, finger: 2)
+  tab.finger_up(finger: 2)
+  wait(1s)
+  tab.finger_up()
+  wait(2s)
+  expect counts(tab) == counts_after(Blow { set: 10, offset: 120, force: 20 })
+}
+
 test "pointing at each set, or stepping to it, brings up its own ticket" {
   set_time_limit(120s)
   (tab, wall) = (open_shop(), World.new().wall)

@@ -59,9 +59,9 @@ pub fn hold(tab: BrowserTab, x: Int, y: Int, time: Duration) {
   tab.pointer_up()
 }
 
-pub fn touch(tab: BrowserTab, x: Int, y: Int) {
+pub fn touch(tab: BrowserTab, x: Int, y: Int, finger: Int = 1) {
   (left, top) = on_canvas(tab, x, y)
-  tab.finger_down(css("canvas"), left, top)
+  tab.finger_down(css("canvas"), left, top, finger: finger)
 }
 
 // The numbers of grains that the page says are home, loose and astray.
