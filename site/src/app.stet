@@ -2,7 +2,7 @@
 import browser
 import gpu
 import graphics
-import shading { Camera2d, vec2 }
+import shading { Camera2d, Vec2, vec2 }
 import widgets/shortcuts
 import ./camera { Camera }
 import ./controls { Order, while_paused }
@@ -10,6 +10,7 @@ import ./page/counter { Counter }
 import ./page/keys
 import ./page/sound
 import ./page/ticket { ticket_for }
+import ./pointers { Gesture, Pointers }
 import ./rules/tally { Score, score_of }
 import ./scene
 import ./world { World }
@@ -23,17 +24,14 @@ var score = Score {}
 var job = ""
 var orders: List<Order> = []
 var listener = shortcuts.Listener()
+var pointers = Pointers.new()
 
-fn point(event: PointerEvent) {
+fn place_of(event: PointerEvent) -> Vec2 {
   uv = vec2(F32(event.x / max(event.width, 1.0)), F32(event.y / max(event.height, 1.0)))
-  @orders.push(:point(@shown.top_left + uv * @shown.size))
+  @shown.top_left + uv * @shown.size
 }
 
-fn press(event: PointerEvent) {
-  if event.button != 0 { return }
-  point(event)
-  @orders.push(:wind_up)
-}
+fn hear(event: PointerEvent, gesture: Gesture) { @orders += @pointers.hear(event.id, gesture) }
 
 // A browser may take its GPU away, as after a long sleep, and then have none for a while.
 task find_gpu {
@@ -99,11 +97,11 @@ view Page() {
       role="img"
       aria-label="Twelve televisions, whose pictures are made of loose grains"
       on.mount={@screen = element}
-      on.pointerdown={press(event)}
-      on.pointermove={point(event)}
-      on.pointerup={@orders.push(:let_fly)}
+      on.pointerdown={if event.button == 0 { hear(event, :down(place_of(event))) }}
+      on.pointermove={hear(event, :move(place_of(event)))}
+      on.pointerup={hear(event, :up)}
       on.contextmenu={event.prevent_default()}
-      on.pointercancel={@orders.push(:relax)}
+      on.pointercancel={hear(event, :cancel)}
     ></canvas>
     <Counter score={@score} job={@job} on.order={@orders.push(value)}/>
     if @has_gpu == false { <p class="no-gpu">"This page needs WebGPU."</p> }

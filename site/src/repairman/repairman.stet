@@ -49,7 +49,8 @@ pub fn Repairman.facing(self) -> F32 { F32(-@side.sign()) }
 pub fn Repairman.aim_at(edit self, target: Target) { @target = target }
 
 pub fn Repairman.wind_up(edit self) {
-  claim if old @wound_ticks is none { @wound_ticks == 0 }
+  // Each press is timed from its own start.
+  claim @wound_ticks == 0
 
   @wound_ticks = @wound_ticks else 0
 }

@@ -1,0 +1,65 @@
+import shading { vec2 }
+import ./controls { while_paused }
+import ./rules/dice { Dice }
+import ./rules/settings { Settings }
+import ./rules/shock { Blow }
+import ./world { World }
+
+data Press { pointer: Int, set: Int, ticks: Int = 0 }
+
+fn Press.blow(self) -> Blow {
+  Blow { set: @set, force: (10 + @ticks * 5 / 6).clamp(20, 100) }
+}
+
+fn blows_landed(edit world: World, ticks: Int) -> List<Blow> {
+  var blows = List<Blow>()
+  for _ in 0..ticks {
+    world.tick(Settings {})
+    blows += world.wall.shocks
+      .filter(ripple => ripple.front == shock.speed)
+      .map(ripple => ripple.blow)
+  }
+
+  blows
+}
+
+// The gestures come in any order, so some presses overlap, and some are never heard to end.
+test "a blow lands just when the latest press ends, where it is, and as hard as it was held" {
+  set_time_limit(180s)
+  var world = World.new(), pointers = Pointers.new(), dice = Dice.new(1, 0)
+  var latest: Press? = none
+  var blow_count = 0
+  world.obey(:work_alone(false))
+  for _ in 0..600 {
+    (pointer, set, is_paused) = (dice.between(1, 2), dice.between(0, 11), dice.chance(20))
+    place = vec2(F32(235 + set % 4 * 390), F32(200 + set / 4 * 280))
+    gestures: List<Gesture> = [
+      :down(place),
+      :down(place),
+      :move(place),
+      :move(place),
+      :up,
+      :up,
+      :cancel,
+    ]
+    gesture = gestures[dice.between(0, 6)]
+    orders = pointers.hear(pointer, gesture)
+    heeded = if is_paused { orders.filter_map(while_paused) } else { orders }
+    for order in heeded { world.obey(order) }
+
+    var due = List<Blow>()
+    if gesture is :down(_) {
+      latest = Press { pointer, set }
+    } else if latest is some(press) and press.pointer == pointer {
+      if gesture is :up and not is_paused { due.push(press.blow()) }
+      latest = if gesture is :move(_) { Press { ..press, set } } else { none }
+    }
+
+    ticks = if due.is_empty() { dice.between(0, 30) } else { 90 }
+    expect blows_landed(edit world, ticks) == due
+    if edit latest is some(press) { press.ticks += ticks }
+    blow_count += due.size
+  }
+
+  expect blow_count > 30
+}
