@@ -16,6 +16,8 @@ Point at a set, and the repairman rides his ladder to it. Press to wind him up, 
 - **A thump** takes up to about a second. Three good ones raise about half a picture, and shake scraps out of its neighbors. His hand steadies the set that he hits.
 - **A wallop** takes longer. It throws scraps into the next set, where they swirl and sink. Strike that set, and they hop toward their own.
 
+Only the latest press counts. A second finger, or a key that strikes, calls off the one that's being held.
+
 He lands nearly four blows a second at most, and ignores any that's asked for while three are waiting. So of 20 clicks at six a second he lands 15, and he stops soon after you do.
 
 Each blow on a set improves its loose grains' aim, most of all under the fist. Once a picture is whole, it starts to play.
@@ -57,7 +59,7 @@ The rules are in site/src/rules, and keep their state in whole numbers.
 - That each grain starts with the color of its home in its set's program.
 - That the repairman reaches any set and lands a blow within a second and a half, keeps up with one every 16 ticks, and lands 15 of 20 at six a second.
 - That he waits ten seconds for you, and mends the wall alone with the sliders at their middles.
-- The controls, in input.tests. The keys 1, 2 and 3 land a tap, a thump and a wallop, and a click or a touch lands a tap. The pointer and the arrows choose the right set. A right click lands nothing, and nor does a press that the browser cancels, or one that ends while the GPU is away.
+- The controls, in input.tests. The keys 1, 2 and 3 land a tap, a thump and a wallop, and a click or a touch lands a tap. The pointer and the arrows choose the right set. A right click lands nothing, and nor does a press that the browser cancels, or one that ends while the GPU is away. pointers.tests has two pointers press, move and let go in any order.
 - That every grain is sent to the GPU once, in its color, for the screen that it's in or the air between two. pictures.tests then looks at over twenty points of each of the twelve screens, as the shop opens.
 - The rest of what the page shows. app.tests reads its text, and looks in the picture for a rising newsreader, flying scraps, cabinets, shelves, shocks, the repairman, his gauge and the cat.
 

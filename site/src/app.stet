@@ -97,7 +97,7 @@ view Page() {
       role="img"
       aria-label="Twelve televisions, whose pictures are made of loose grains"
       on.mount={@screen = element}
-      on.pointerdown={if event.button == 0 { hear(event, :down(place_of(event))) }}
+      on.pointerdown={hear(event, if event.button == 0 { :down(place_of(event)) } else { :cancel })}
       on.pointermove={hear(event, :move(place_of(event)))}
       on.pointerup={hear(event, :up)}
       on.contextmenu={event.prevent_default()}

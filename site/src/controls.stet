@@ -15,13 +15,14 @@ pub type Order =
   | strike(Force)
   | work_alone(Bool)
 
-// What an order comes to while the shop is paused. No blow is saved up for later, but a press that
-// has ended mustn't leave him winding up, and the switch has to mean what it shows.
+// What an order comes to while the shop is paused. No blow is saved up for later, but he has to
+// keep up with the press, or it would land on the wrong set, and the switch has to mean what it
+// shows.
 pub fn while_paused(order: Order) -> Order? {
   match order {
     :let_fly | :relax => :relax
-    :work_alone(_) => order
-    :point(_) | :wind_up | :step(_, _) | :strike(_) => none
+    :point(_) | :wind_up | :work_alone(_) => order
+    :step(_, _) | :strike(_) => none
   }
 }
 

@@ -52,7 +52,7 @@ pub fn Repairman.wind_up(edit self) {
   // Each press is timed from its own start.
   claim @wound_ticks == 0
 
-  @wound_ticks = @wound_ticks else 0
+  @wound_ticks = 0
 }
 
 // How hard he'd hit now, if he's winding up.
