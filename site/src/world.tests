@@ -78,6 +78,13 @@ test "he never lets fly for a person who's still holding" {
   expect world.tallies == before and world.repairman.force() == 100
 }
 
+test "the close-up stays on the set that he's stepped to, as an earlier tap lands" {
+  var world = World.new()
+  for order in [Order.strike(24), :step(1, 0), :step(1, 0)] { world.obey(order) }
+  world.run(60)
+  expect world.repairman.target.set == 7 and target_at(world.focus()).set == 7
+}
+
 test "the shop opens with thousands of grains heaped in every set" {
   expect World.new().tallies.all(tally => tally.heaped >= 2000 and tally.held > 0)
 }
