@@ -66,6 +66,7 @@ pub fn World.focus(self) -> Vec2 {
 
 pub fn World.obey(edit self, order: Order) {
   claim identical(@wall, old @wall)
+  claim @watched == if order is :step(_, _) { @repairman.target.set } else { old @watched }
 
   @rounds.interrupt(edit @repairman)
   match order {
@@ -94,6 +95,9 @@ pub fn World.tick(edit self, settings: Settings) {
   }
 
   claim after Repairman.tick(_, _) returned some(_) { Wall.strike called }
+
+  // The close-up never leaves the set that he's aimed at.
+  claim if old @watched == @repairman.target.set { @watched == old @watched }
 
   @ticks += 1
   @happenings.clear()
