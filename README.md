@@ -43,6 +43,7 @@ The rules are in site/src/rules, and keep their state in whole numbers.
 - **The tallies are right.** Each set's counts of held, heaped, moving and stray grains are never out of date. Those that are home, loose and astray add up to 36,864.
 - **A press of up to 12 ticks, or a fifth of a second, is a tap,** and none of up to a second is a wallop.
 - **The repairman lands only blows that he's asked for,** by you or by his own rounds, each at most once, in order, and as it was aimed. He ignores one just when three are waiting, and forgets no other. The wall gets each blow that he lands, and no others.
+- **The close-up turns to each set that you step to,** and never turns away from the one that he's aimed at. That the camera follows is only tested.
 
 ### Where the proofs stop
 

@@ -128,7 +128,7 @@ fn World.take_stock(edit self, before: [Tally]) {
 fn World.land(edit self, blow: Blow, settings: Settings) {
   @wall.strike(blow, settings.springiness)
   @happenings.push(:blow(blow.force))
-  @watched = blow.set
+  if @watched != @repairman.target.set { @watched = blow.set }
   at = Target { set: blow.set, offset: blow.offset }.place(@televisions)
   @bursts.push(Burst { at, force: blow.force, facing: @repairman.facing() })
 }
