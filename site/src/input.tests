@@ -36,6 +36,17 @@ test "the keys 1, 2 and 3 land a tap, a thump and a wallop" {
   expect counts(tab) == counts_after(Blow { set: 5, offset: -70, force })
 }
 
+test "Shift and an arrow move his fist along the set" {
+  set_time_limit(120s)
+  tab = open_shop()
+  for key in ["down", "shift+left", "shift+right", "shift+right", "shift+right", "1"] {
+    tab.press(key)
+  }
+
+  wait(3s)
+  expect counts(tab) == counts_after(Blow { set: 9, offset: 60, force: 24 })
+}
+
 test "a click lands a tap where it points, with the sliders as they're set" {
   set_time_limit(120s)
   tab = open_shop()
