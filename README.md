@@ -10,7 +10,7 @@ It's written in Stet, and needs a browser that has WebGPU.
 
 ## What you can do
 
-Point at a set, and the repairman rides his ladder to it. Press to wind him up, and let go to land the blow. Or use the arrow keys, with 1, 2 and 3.
+Point at a set, and the repairman rides his ladder to it. Press to wind him up, and let go to land the blow. Or choose a set with the arrow keys, move his fist along it with Shift and left or right, and strike with 1, 2 or 3.
 
 - **A tap** is a click. It's slow work, and harms nothing.
 - **A thump** takes up to about a second. Three good ones raise about half a picture, and shake scraps out of its neighbors. His hand steadies the set that he hits.
@@ -60,7 +60,7 @@ The rules are in site/src/rules, and keep their state in whole numbers.
 - That each grain starts with the color of its home in its set's program.
 - That the repairman reaches any set and lands a blow within a second and a half, keeps up with one every 16 ticks, and lands 15 of 20 at six a second.
 - That he waits ten seconds for you, and mends the wall alone with the sliders at their middles.
-- The controls, in input.tests. The keys 1, 2 and 3 land a tap, a thump and a wallop, and a click or a touch lands a tap. The pointer and the arrows choose the right set. A right click lands nothing, and nor does a press that the browser cancels, or one that ends while the GPU is away. pointers.tests has two pointers press, move and let go in any order.
+- The controls, in input.tests. The keys 1, 2 and 3 land a tap, a thump and a wallop, and a click or a touch lands a tap. The pointer and the arrows choose the right set, and the keys can aim to within half a fist of anywhere that a pointer can. A right click lands nothing, and nor does a press that the browser cancels, or one that ends while the GPU is away. pointers.tests has two pointers press, move and let go in any order.
 - That every grain is sent to the GPU once, in its color, for the screen that it's in or the air between two. pictures.tests then looks at over twenty points of each of the twelve screens, as the shop opens.
 - The rest of what the page shows. app.tests reads its text, and looks in the picture for a rising newsreader, flying scraps, cabinets, shelves, shocks, the repairman, his gauge and the cat.
 

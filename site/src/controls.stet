@@ -1,7 +1,7 @@
 // What a person can tell the repairman to do.
 import shading { Vec2, vec2 }
 import ./repairman/repairman { Target }
-import ./rules/sets
+import ./rules/sets { Side }
 import ./rules/shock { Force, widest_offset }
 import ./shop/shelves { resting_top }
 
@@ -12,6 +12,7 @@ pub type Order =
   | let_fly
   | relax
   | step(across: Int, down: Int)
+  | nudge(Side)
   | strike(Force)
   | work_alone(Bool)
 
@@ -22,7 +23,7 @@ pub fn while_paused(order: Order) -> Order? {
   match order {
     :let_fly | :relax => :relax
     :point(_) | :wind_up | :work_alone(_) => order
-    :step(_, _) | :strike(_) => none
+    :step(_, _) | :nudge(_) | :strike(_) => none
   }
 }
 
@@ -50,3 +51,13 @@ pub fn step_from(target: Target, across: Int, down: Int) -> Target {
 }
 
 expect step_from(Target { set: 5 }, 0, 1).set == 9 and step_from(Target { set: 7 }, 1, 0).set == 7
+
+// A nudge moves his fist by about its own width, and stops at the edge of the set.
+pub fn nudge_from(target: Target, side: Side) -> Target {
+  Target {
+    ..target,
+    offset: (target.offset + side.sign() * 30).clamp(-widest_offset, widest_offset),
+  }
+}
+
+expect nudge_from(Target { set: 5, offset: -100 }, :left) == Target { set: 5, offset: -120 }

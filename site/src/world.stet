@@ -1,6 +1,6 @@
 // The repair shop, and all that moves in it. scene.stet draws it.
 import shading { Vec2, noise, vec2 }
-import ./controls { Order, step_from, target_at }
+import ./controls { Order, nudge_from, step_from, target_at }
 import ./programs/listings
 import ./repairman/repairman { Repairman, Target }
 import ./repairman/rounds { Rounds }
@@ -78,6 +78,7 @@ pub fn World.obey(edit self, order: Order) {
       @repairman.aim_at(step_from(@repairman.target, across, down))
       @watched = @repairman.target.set
     }
+    :nudge(side) => @repairman.aim_at(nudge_from(@repairman.target, side))
     :strike(force) => @repairman.strike(force)
     :work_alone(is_allowed) => {
       @works_alone = is_allowed

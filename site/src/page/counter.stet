@@ -25,7 +25,7 @@ pub view Counter(score: Score, job: Str, on.order: Order) {
     <div class="hint">
       <p>
         "Click a set to tap it. " <b>"Hold and let go"</b> " to thump it."
-        <span class="wide-only">" Or use the arrows and 1, 2, 3."</span>
+        <span class="wide-only">" Or use the arrows (Shift aims) and 1, 2, 3."</span>
       </p>
       <p class="job">{job}</p>
     </div>

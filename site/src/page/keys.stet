@@ -8,6 +8,8 @@ pub const commands: List<Command<Order>> = [
   Command { id: Order.step(1, 0), label: "Go right", keys: "right" },
   Command { id: Order.step(0, -1), label: "Go up", keys: "up" },
   Command { id: Order.step(0, 1), label: "Go down", keys: "down" },
+  Command { id: Order.nudge(:left), label: "Aim farther left", keys: "shift+left" },
+  Command { id: Order.nudge(:right), label: "Aim farther right", keys: "shift+right" },
   Command { id: Order.strike(hardest_tap), label: "Tap", keys: "1" },
   Command { id: Order.strike(58), label: "Thump", keys: "2" },
   Command { id: Order.strike(most_force), label: "Wallop", keys: "3" },
