@@ -1,3 +1,4 @@
+import ./rules/dice { Dice }
 import ./rules/tally { score_of }
 
 fn World.run(edit self, ticks: Int) {
@@ -76,6 +77,22 @@ test "he never lets fly for a person who's still holding" {
   world.obey(:wind_up)
   world.run(900)
   expect world.tallies == before and world.repairman.force() == 100
+}
+
+test "each wallop lands within a second and a half, while the last ones bounce the sets about" {
+  set_time_limit(120s)
+  lively = Settings { gravity: 0, springiness: 100 }
+  var world = World.new(), dice = Dice.new(3, 0)
+  for _ in 0..30 {
+    world.obey(:point(vec2(F32(dice.between(0, 1640)), F32(dice.between(0, 900)))))
+    world.obey(:strike(100))
+    for _ in 0..90 {
+      world.tick(lively)
+      if world.happenings.has(:blow(100)) { break }
+    }
+
+    expect world.happenings.has(:blow(100))
+  }
 }
 
 test "the close-up stays on the set that he's stepped to, as an earlier tap lands" {
