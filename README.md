@@ -8,6 +8,16 @@ It's written in Stet, and needs a browser that has WebGPU.
     stet test     # needs Chromium, for the tests that look at the picture
     stet prove
 
+## Open questions
+
+The spec doesn't settle these.
+
+- **May he undo your work?** "Works alone" starts switched on. Pause for ten seconds and his thumps can break pictures that you've mended. Finish the wall and admire it for half a minute, and his one for luck can break eight of the twelve. Instead, he could only tap once you've struck a blow.
+- **Should the wall be saved?** A reload starts it again, and resets the sliders and switches.
+- **May he ignore fast clicks?** He keeps three blows waiting at most. If he kept them all, he'd go on long after you stop.
+- **Are three strengths enough for the keyboard?** A pointer has all those between. A held key could wind him up, where now it repeats its blow.
+- **Should the rules allow for screens that are off center?** They take each to be in the middle of its cabinet, so the hardest jolt can be nine columns to one side of the fist. To allow for that, the lightest tap would have to carry farther.
+
 ## What you can do
 
 Point at a set, and the repairman rides his ladder to it. Press to wind him up, and let go to land the blow. Or choose a set with the arrow keys, move his fist along it with Shift and left or right, and strike with 1, 2 or 3.
@@ -24,7 +34,7 @@ Each blow on a set improves its loose grains' aim, most of all under the fist. O
 
 **Gravity** changes how high grains leap and how fast they fall. **Springiness** changes how far a shock carries. **Cling** changes how near a grain has to pass, and how hard it is to shake free.
 
-Leave him for ten seconds and he works alone. He mends the wall in about six minutes, admires it, and gives it one more for luck. There are switches for that, for a close-up and for sound.
+Leave him for ten seconds, or two as the shop opens, and he works alone. Moving a slider doesn't stop him. He mends the wall in about six minutes, admires it, and gives it one more for luck. There are switches for that, for a close-up and for sound.
 
 ## The rules
 
@@ -50,21 +60,23 @@ The rules are in site/src/rules, and keep their state in whole numbers.
 - They begin at the repairman. Which order a key, a press or a switch gives him is only tested.
 - His ride isn't proved, so it's only tested that a waiting blow does land, and how soon.
 - They end at the grains and their tallies. Nothing about the picture or the page's text is proved.
-- They say that a farther jolt is weaker, and not how many grains it frees, which is partly luck.
+- They say that a farther jolt is weaker, and not how many grains it frees, which is partly luck, or how high they leap. The struck set's grains leap higher than a neighbor's do for the same jolt.
+- Catching leaves out a grain that's just been shaken free and is still rising, one that's hopping between sets, and one that rolls down a dune as it lands. Those never catch.
 - They take the sets' places along the shelves, and the grains' first colors, as given.
 - They cover calls that return. Patient tapping is also proved to end, and not to panic unless a column is 2^56 grains deep. Elsewhere, an index or a range that the compiler couldn't prove is checked at run time.
 
 ### Only tested
 
 - How much a blow raises, shakes free or throws, how hard it jolts each set, and how much each slider does.
+- Which figure of the score is which, and that a picture counts as whole just when all its grains are home.
 - That each grain starts with the color of its home in its set's program.
-- That the repairman reaches any set and lands a blow within a second and a half, keeps up with one every 16 ticks, and lands 15 of 20 at six a second.
+- That the repairman reaches any set and lands a blow within a second and a half, even on bouncing shelves, keeps up with one every 16 ticks, and lands 15 of 20 at six a second.
 - That he waits ten seconds for you, and mends the wall alone with the sliders at their middles.
 - The controls, in input.tests. The keys 1, 2 and 3 land a tap, a thump and a wallop, and a click or a touch lands a tap. The pointer and the arrows choose the right set, and the keys can aim to within half a fist of anywhere that a pointer can. A right click lands nothing, and nor does a press that the browser cancels, or one that ends while the GPU is away. pointers.tests has two pointers press, move and let go in any order.
 - That every grain is sent to the GPU once, in its color, for the screen that it's in or the air between two. pictures.tests then looks at over twenty points of each of the twelve screens, as the shop opens.
 - The rest of what the page shows. app.tests reads its text, and looks in the picture for a rising newsreader, flying scraps, cabinets, shelves, shocks, the repairman, his gauge and the cat.
 
-The sound is only checked to run without an error. The page has only been run on Chromium's software GPU.
+The tests only check that the sound runs without an error. The page has only been run on Chromium's software GPU. A long run of wallops on the springiest shelves keeps most grains in the air, which can slow it to about ten frames a second.
 
 ## The code
 
