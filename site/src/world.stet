@@ -57,8 +57,8 @@ fn starts_held(home: Home) -> Bool {
 // The time in seconds. It starts again each hour, since a shader's numbers have few digits.
 pub fn World.time(self) -> F32 { F32(@ticks % 216_000) / 60 }
 
-// The middle of the set that was last struck or stepped to. A close look follows that and not the
-// pointer, which it would chase across the shop.
+// The middle of the set that a close look shows. That follows steps and blows, and not the pointer,
+// which it would chase across the shop.
 pub fn World.focus(self) -> Vec2 {
   x = F32(sets.middle_of(@watched))
   vec2(x, resting_top(sets.shelf_of(@watched), x) - 130)

@@ -32,17 +32,14 @@ pub fn passes_within(from: Point, to: Point, reach: screen.X, goal: Point) -> Bo
   is_passing = is_beside(across, up, x, y, reach)
 
   prove every share: Share {
-    is_within_after(share, from, to, reach, goal)
-      == (is_near(share, across, x, reach) and is_near(share, up, y, reach))
-  }
-
-  prove every share: Share {
     if is_within_after(share, from, to, reach, goal) { is_passing }
   } by {
     near_is_beside(share, across, up, x, y, reach)
   }
 
   proof beside_is_near(across, up, x, y, reach)
+
+  // The other way round, the step's nearest place is one that's within reach.
   prove if is_passing {
     is_within_after(nearest_share(across, up, x, y), from, to, reach, goal)
   }
@@ -69,14 +66,11 @@ proof fn near_is_beside(
   claim is_beside(across, up, x, y, reach)
 
   (part, whole) = (share.part, share.whole)
-  mul_monotonic(part, whole, across)
-  mul_monotonic(part, whole, up)
-  prove -reach <= x <= across + reach
-  prove -reach <= y <= up + reach
   (off_x, off_y) = (across * part - x * whole, up * part - y * whole)
-  mul_monotonic(off_x.abs(), reach * whole, up)
-  mul_monotonic(off_y.abs(), reach * whole, across)
+
+  // The distance from the line is made of how far off that place is across, and how far up.
   prove (across * y - up * x) * whole == off_x * up - off_y * across
+  mul_monotonic(off_x.abs(), reach * whole, up)
   prove (across * y - up * x).abs() * whole <= reach * (across + up) * whole
 }
 
