@@ -9,7 +9,7 @@ import ./rules/home { Home }
 import ./rules/progress { are_same_grains }
 import ./rules/sets { SetId }
 import ./rules/settings { Settings }
-import ./rules/shock { Blow, Force }
+import ./rules/shock { Blow, Force, heft_of }
 import ./rules/tally { Tally, is_tally_of, tally_sets }
 import ./rules/wall { Wall }
 import ./shop/cabinets { cabinets }
@@ -38,8 +38,15 @@ pub type World {
   claim @tallies.size == sets.count
   claim every set, tally in @tallies { is_tally_of(tally, set, @wall.grains) }
   claim every method { are_same_grains((old self).wall.grains, @wall.grains) }
+  // Only an order can change whose wall it is. On a person's, all that he strikes unasked is taps.
+  claim every pub method except [obey] { @rounds.is_his_wall == old @rounds.is_his_wall }
+  claim every pub method except [obey] {
+    before Repairman.strike(_, force) { old @rounds.is_his_wall or heft_of(force) == :tap }
+  }
 
 pub fn World.new() -> World {
+  claim result.rounds.is_his_wall
+
   programs = listings.programs()
   wall = Wall.new(programs.flat_map(program => program.colors()), home => starts_held(home))
   (shelves, models) = (Shelves.new(), cabinets())
@@ -68,6 +75,15 @@ pub fn World.obey(edit self, order: Order) {
   claim identical(@wall, old @wall)
   claim @watched == if order is :step(_, _) { @repairman.target.set } else { old @watched }
 
+  // The wall is a person's for good, from the first blow that he takes from them. A wind-up that
+  // he began himself isn't theirs to let fly.
+  spec is_pressing = old @repairman.force() is not none and old @rounds.planned is none
+  spec is_blow = order is :strike(_) or (order is :let_fly and is_pressing)
+  spec is_taken = is_blow and old @repairman.blows.size < 3
+  claim @rounds.is_his_wall == (old @rounds.is_his_wall and not is_taken)
+  claim is_taken or @repairman.blows == old @repairman.blows
+
+  waiting_before = @repairman.blows.size
   @rounds.interrupt(edit @repairman)
   match order {
     :point(place) => @repairman.aim_at(target_at(place))
@@ -85,6 +101,8 @@ pub fn World.obey(edit self, order: Order) {
       @rounds.resume()
     }
   }
+
+  if @repairman.blows.size > waiting_before { @rounds.give_up_wall() }
 }
 
 pub fn World.tick(edit self, settings: Settings) {

@@ -30,9 +30,9 @@ pub type Repairman {
   pub readonly effort: F32 = 0,
   pub readonly wince: F32 = 0,
   pub readonly pride: F32 = 0,
+  pub readonly blows: List<Blow> = [],
   admiring_ticks: Int = 0,
   wound_ticks: Int? = none,
-  blows: List<Blow> = [],
   arm: Arm = :free,
 }
   claim if @arm is :swinging(_) { not @blows.is_empty() }

@@ -21,10 +21,12 @@ const most_blows_per_visit = 12
 const full_temper = 36
 const breaking_point = 12
 
-// `planned` is the force that he's winding up to.
+// The wall is his until he takes a blow from a person. `planned` is the force that he's winding up
+// to.
 pub type Rounds {
+  pub readonly is_his_wall: Bool = true,
+  pub readonly planned: Force? = none,
   wait_ticks: Int = opening_wait,
-  planned: Force? = none,
   temper: Int = full_temper,
   blows_here: Int = 0,
   is_done: Bool = false,
@@ -38,6 +40,8 @@ pub fn Rounds.interrupt(edit self, edit man: Repairman) {
   if @planned.take() is not none { man.relax() }
   (@wait_ticks, @is_done) = (wait_for_person, false)
 }
+
+pub fn Rounds.give_up_wall(edit self) { @is_his_wall = false }
 
 pub fn Rounds.resume(edit self) { @wait_ticks = 0 }
 
