@@ -12,7 +12,6 @@ It's written in Stet, and needs a browser that has WebGPU.
 
 The spec doesn't settle these.
 
-- **May he undo your work?** "Works alone" starts switched on. Pause for ten seconds and his thumps can break pictures that you've mended. Finish the wall and admire it for half a minute, and his one for luck can break eight of the twelve. Instead, he could only tap once you've struck a blow.
 - **Should the wall be saved?** A reload starts it again, and resets the sliders and switches.
 - **May he ignore fast clicks?** He keeps three blows waiting at most. If he kept them all, he'd go on long after you stop.
 - **Are three strengths enough for the keyboard?** A pointer has all those between. A held key could wind him up, where now it repeats its blow.
@@ -34,7 +33,11 @@ Each blow on a set improves its loose grains' aim, most of all under the fist. O
 
 **Gravity** changes how high grains leap and how fast they fall. **Springiness** changes how far a shock carries. **Cling** changes how near a grain has to pass, and how hard it is to shake free.
 
-Leave him for ten seconds, or two as the shop opens, and he works alone. Moving a slider doesn't stop him. He mends the wall in about six minutes, admires it, and gives it one more for luck. There are switches for that, for a close-up and for sound.
+Leave him for ten seconds, or two as the shop opens, and he works alone. Moving a slider doesn't stop him. There are switches for that, for a close-up and for sound.
+
+- **Until you strike, the wall is his.** He thumps and taps it whole in a little over five minutes, admires it, and gives it one more for luck.
+- **It's yours from the first blow that he takes from you,** for the rest of the visit. Pointing, the arrows, the sliders and the switches don't make it yours, and nor does a press that's called off, or a blow that's ignored.
+- **On your wall he only taps,** though a hard blow that he had already let fly lands before your first. He only starts on a tap while some grain lies in a heap, since those in the air may yet catch. So once all twelve are whole, he just admires them.
 
 ## The rules
 
@@ -53,6 +56,7 @@ The rules are in site/src/rules, and keep their state in whole numbers.
 - **The tallies are right.** Each set's counts of held, heaped, moving and stray grains are never out of date. Those that are home, loose and astray add up to 36,864.
 - **A press of up to 12 ticks, or a fifth of a second, is a tap,** and none of up to a second is a wallop.
 - **The repairman lands only blows that he's asked for,** by you or by his own rounds, each at most once, in order, and as it was aimed. He ignores one just when three are waiting, and forgets no other. The wall gets each blow that he lands, and no others.
+- **Once your first blow has landed, every blow that he lands unasked is a tap.** The wall becomes yours just when he takes a blow from you, and stays yours. From then on he adds only taps of his own to the blows that are waiting, which land in order.
 - **The close-up turns to each set that you step to,** and never turns away from the one that he's aimed at. That the camera follows is only tested.
 
 ### Where the proofs stop
@@ -72,6 +76,7 @@ The rules are in site/src/rules, and keep their state in whole numbers.
 - That each grain starts with the color of its home in its set's program.
 - That the repairman reaches any set and lands a blow within a second and a half, even on bouncing shelves, keeps up with one every 16 ticks, and lands 15 of 20 at six a second.
 - That he waits ten seconds for you, and mends the wall alone with the sliders at their middles.
+- That on his own wall he thumps, and gives it one more for luck. On yours, that his taps bring all twelve back within ten minutes, and that he then stops.
 - The controls, in input.tests. The keys 1, 2 and 3 land a tap, a thump and a wallop, and a click or a touch lands a tap. The pointer and the arrows choose the right set, and the keys can aim to within half a fist of anywhere that a pointer can. A right click lands nothing, and nor does a press that the browser cancels, or one that ends while the GPU is away. pointers.tests has two pointers press, move and let go in any order.
 - That every grain is sent to the GPU once, in its color, for the screen that it's in or the air between two. pictures.tests then looks at over twenty points of each of the twelve screens, as the shop opens.
 - The rest of what the page shows. app.tests reads its text, and looks in the picture for a rising newsreader, flying scraps, cabinets, shelves, shocks, the repairman, his gauge and the cat.

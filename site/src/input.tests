@@ -1,6 +1,6 @@
 // Which blow each key, click and touch lands. The same blows always leave the same grains at home,
 // so these tests compare the page's counts with those of a wall that's struck directly.
-import test_tabs { css, wait }
+import test_tabs { becomes_true, css, wait }
 import ./rules/settings { Settings }
 import ./rules/shock { Blow }
 import ./visiting { color, counts, hold, is_amber, look, open_shop, point_at, touch }
@@ -152,4 +152,26 @@ test "he heeds the switch for working alone, even if it's flipped while the GPU 
   tab.click("Works alone")
   wait(6s)
   expect (counts(tab) == before) == was_on
+}
+
+test "he still thumps after pointing, an arrow, a slider, a canceled press and an ignored key" {
+  set_time_limit(120s)
+  tab = open_shop(works_alone: true)
+  before = counts(tab)
+  point_at(tab, 900, 480)
+  tab.press("left")
+  for level in ["80", "50"] { tab.type("Gravity", level) }
+  touch(tab, 600, 480)
+  tab.cancel_touch()
+  wait(200ms)
+  tab.lose_gpu(1s)
+  wait(200ms)
+  tab.press("3")
+  wait(10s)
+  expect counts(tab) == before
+
+  // A tap would raise about 450.
+  expect becomes_true(5s, () => counts(tab) != before)
+  wait(1s)
+  expect counts(tab)[0] > before[0] + 700
 }

@@ -29,7 +29,7 @@ fn World.seconds_to_mend(edit self, settings: Settings) -> Int {
 test "left alone, he mends the whole wall in minutes, and then gives it one more for luck" {
   set_time_limit(240s)
   var world = World.new()
-  expect world.seconds_to_mend(Settings {}) < 360
+  expect world.seconds_to_mend(Settings {}) == 315
   world.run(1100)
   expect score_of(world.tallies).whole == 12 and world.repairman.pride > 0.99
   world.run(400)

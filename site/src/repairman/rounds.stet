@@ -1,9 +1,10 @@
-// What the repairman does when he's left alone. He starts out heavy-handed, learns patience as he
-// goes, and when all is mended can't resist one more for luck.
+// What the repairman does when he's left alone. On his own wall he starts out heavy-handed, learns
+// patience as he goes, and when all is mended can't resist one more for luck. On a person's, he
+// only taps.
 import ../rules/dice { Dice }
 import ../rules/screen
 import ../rules/sets { SetId }
-import ../rules/shock { Force, hardest_tap, most_force }
+import ../rules/shock { Force, hardest_tap, heft_of, most_force }
 import ../rules/tally { Tally }
 import ./repairman { Repairman, Target }
 
@@ -32,6 +33,7 @@ pub type Rounds {
   is_done: Bool = false,
   dice: Dice = Dice.new(1, 0),
 }
+  claim if @planned is some(force) { @is_his_wall or heft_of(force) == :tap }
 
 pub fn Rounds.new() -> Rounds { Rounds {} }
 
@@ -41,7 +43,11 @@ pub fn Rounds.interrupt(edit self, edit man: Repairman) {
   (@wait_ticks, @is_done) = (wait_for_person, false)
 }
 
-pub fn Rounds.give_up_wall(edit self) { @is_his_wall = false }
+pub fn Rounds.give_up_wall(edit self) {
+  proved require @planned is none
+
+  @is_his_wall = false
+}
 
 pub fn Rounds.resume(edit self) { @wait_ticks = 0 }
 
@@ -60,9 +66,12 @@ pub fn Rounds.tick(edit self, edit man: Repairman, tallies: [Tally]) {
 }
 
 fn Rounds.start_job(edit self, edit man: Repairman, tallies: [Tally]) {
+  // Grains that are in the air may all catch before a tap could land. So on a person's wall, he has
+  // nothing to mend unless some lie in a heap.
+  if not @is_his_wall and tallies.all(tally => tally.heaped == 0) { return }
   if @next_job(man.target.set, tallies) is some(set) {
     if not man.is_admiring() { @plan(edit man, set, @choose_force(tallies[set])) }
-  } else if @is_done {
+  } else if @is_done and @is_his_wall {
     (@is_done, @temper) = (false, breaking_point)
     @plan(edit man, @dice.between(0, sets.count - 1), most_force)
   } else {
@@ -81,13 +90,18 @@ fn Rounds.next_job(edit self, from: SetId, tallies: [Tally]) -> SetId? {
 
 // A set that's half mended only gets taps.
 fn Rounds.choose_force(edit self, tally: Tally) -> Force {
-  if @temper == 0 or tally.loose() < screen.cell_count / 2 { return hardest_tap }
+  if not @is_his_wall or @temper == 0 or tally.loose() < screen.cell_count / 2 {
+    return hardest_tap
+  }
+
   @temper -= 1
   if @temper == breaking_point { 92 } else { @dice.between(48, 60) }
 }
 
 // He keeps to one side of a set, so as not to ride back and forth in front of it.
 fn Rounds.plan(edit self, edit man: Repairman, set: SetId, force: Force) {
+  proved require @is_his_wall or heft_of(force) == :tap
+
   man.aim_at(Target { set, offset: man.side.sign() * @dice.between(-10, 60) })
   man.wind_up()
   @planned = force

@@ -1,4 +1,6 @@
 // What he does unasked, on his own wall and on a person's.
+import shading { vec2 }
+import ../controls { Order, while_paused }
 import ../rules/settings { Settings }
 import ../rules/shock { Heft, heft_of }
 import ../rules/tally { score_of }
@@ -7,6 +9,7 @@ import ../world { World }
 const second = 60
 const minute = 60 * second
 const news = 5
+const football = 6
 
 // The blows that land in some ticks.
 fn watch(edit world: World, ticks: Int) -> List<Heft> {
@@ -39,4 +42,94 @@ test "a picture that a person has mended keeps every grain, while he taps the re
   }
 
   expect is_mended(world)
+}
+
+fn point_at(set: Int) -> Order {
+  :point(vec2(F32(235 + set % 4 * 390), F32(200 + set / 4 * 280)))
+}
+
+fn mend_by_hand(edit world: World) {
+  for set in 0..12 {
+    world.obey(point_at(set))
+    while not world.tallies[set].is_whole() {
+      if world.tallies[set].heaped > 0 and not world.repairman.is_busy() { world.obey(:strike(24)) }
+      _ = watch(edit world, 30)
+    }
+  }
+}
+
+fn are_taps(landed: [Heft]) -> Bool { not landed.is_empty() and landed.all(heft => heft == :tap) }
+
+fn check_that_he_only_admires(edit world: World) {
+  for _ in 0..2 * minute {
+    expect watch(edit world, 1).is_empty() and score_of(world.tallies).held == 36_864
+  }
+
+  expect world.repairman.pride > 0.99
+}
+
+test "he admires a wall that a person has mended, and taps it back when they wallop it" {
+  set_time_limit(600s)
+  var world = World.new()
+  mend_by_hand(edit world)
+  check_that_he_only_admires(edit world)
+  for is_on in [false, true] { world.obey(:work_alone(is_on)) }
+  check_that_he_only_admires(edit world)
+
+  world.obey(point_at(football))
+  world.obey(:strike(100))
+  while watch(edit world, 1).is_empty() {}
+  expect world.happenings == [:blow(100)]
+  expect watch(edit world, 10 * second).is_empty() and score_of(world.tallies).strays > 500
+  expect watch(edit world, second) == [:tap]
+  for _ in 0..10 * minute {
+    expect watch(edit world, 1).all(heft => heft == :tap)
+    if is_mended(world) { break }
+  }
+
+  check_that_he_only_admires(edit world)
+}
+
+// The orders that land no blow, each of which leaves the wall his.
+fn idle_orders() -> List<Order> {
+  paused = [Order.strike(100), :wind_up, :let_fly].filter_map(while_paused)
+  [point_at(2), :step(0, 1), :nudge(:left), :let_fly, :wind_up, :relax, :let_fly]
+    + [Order.work_alone(false), :work_alone(true)]
+    + paused
+}
+
+test "he still thumps, and gives one more for luck, for a person who hasn't struck" {
+  set_time_limit(400s)
+  var world = World.new(), landed = List<Heft>()
+  for order in idle_orders() { world.obey(order) }
+  while not is_mended(world) { landed += watch(edit world, second) }
+  expect landed[0] == :thump and landed.count(heft => heft == :wallop) == 1
+  expect watch(edit world, 25 * second).has(:wallop)
+}
+
+test "a click calls off the thump that he's winding up for, and then he only taps" {
+  set_time_limit(120s)
+  var world = World.new()
+  expect watch(edit world, 155).is_empty() and (world.repairman.force() else 0) > 30
+  world.obey(:wind_up)
+  world.obey(:let_fly)
+  expect watch(edit world, 10 * second) == [:tap]
+  expect are_taps(watch(edit world, 30 * second))
+}
+
+test "a thump that he has already let fly lands before a person's first blow, and is his last" {
+  set_time_limit(120s)
+  var world = World.new()
+  while world.repairman.blows.is_empty() { expect watch(edit world, 1).is_empty() }
+  world.obey(:strike(24))
+  expect watch(edit world, 10 * second) == [:thump, :tap]
+  expect are_taps(watch(edit world, 30 * second))
+}
+
+test "a blow makes the wall a person's, even while he's not allowed to work alone" {
+  set_time_limit(120s)
+  var world = World.new()
+  for order in [Order.work_alone(false), :strike(58), :work_alone(true)] { world.obey(order) }
+  landed = watch(edit world, 30 * second)
+  expect landed[0] == :thump and are_taps(landed[1..])
 }
