@@ -46,8 +46,17 @@ fn Dunes.downhill_from(self, set: SetId, column: Column) -> Column? {
   if @depth(set, column) - @depth(set, lower) >= steepest_drop { lower } else { none }
 }
 
-// Records that every grain in a column has left the ground.
-pub fn Dunes.clear(edit self, set: SetId, column: Column) { @depths[index_of(set, column)] = 0 }
+// Records that every grain in some columns has left the ground. `lifted` says so for each column.
+pub fn Dunes.clear(edit self, lifted: [Bool]) {
+  require lifted.size == column_count
+  claim every index, is_lifted in lifted {
+    @depths[index] == if is_lifted { 0 } else { (old @depths)[index] }
+  }
+
+  for index, is_lifted in lifted {
+    if is_lifted { @depths[index] = 0 }
+  }
+}
 
 test "grains poured on one spot spread into a cone, and stay in their screen" {
   var dunes = Dunes.new()

@@ -1,10 +1,10 @@
 // What a tick does to one grain. These are never run: the wall's claims are written in terms of
 // them.
 import ./grain { Grain, reach_of }
-import ./jolt { Jolt, jolt_at }
+import ./jolt { Jolt, is_jolted, jolt_at }
 import ./motion { pull_of }
 import ./passing { comes_within }
-import ./screen { Column }
+import ./progress { is_no_worse, is_settling }
 import ./sets { SetId }
 import ./settings { Settings }
 import ./shock { Shock, heft_of }
@@ -29,24 +29,34 @@ pub spec fn jolted_by_all(grain: Grain, shocks: [Shock], settings: Settings) -> 
   jolted(jolted_by_all(grain, shocks[..shocks.size - 1], settings), last, settings)
 }
 
-pub proof fn jolts_empty_their_columns(
-  before: [Grain],
-  after: [Grain],
-  shock: Shock,
-  settings: Settings,
-  set: SetId,
-  column: Column,
-) {
-  require after.size == before.size
-  require every id, was in before { after[id] == jolted(was, shock, settings) }
+// What any number of shocks can do to a grain, in one tick.
+pub proof fn shocks_shake_rightly(grain: Grain, shocks: [Shock], settings: Settings) {
+  claim is_rightly_shaken(grain, jolted_by_all(grain, shocks, settings), shocks)
 
-  spec depth = before.count(grain => grain.lies_in(set, column))
-  claim after.count(grain => grain.lies_in(set, column))
-    == if jolt_at(shock, set, column) is none { depth } else { 0 }
-
-  if before.size > 0 {
-    jolts_empty_their_columns(before[1..], after[1..], shock, settings, set, column)
+  if shocks.size > 0 {
+    shocks_shake_rightly(grain, shocks[..shocks.size - 1], settings)
   }
+}
+
+pub spec fn is_rightly_shaken(before: Grain, after: Grain, shocks: [Shock]) -> Bool {
+  if not (before.footing() is some(column) and is_jolted(shocks, before.set, column)) {
+    return after == before
+  }
+
+  is_gentle = every shock in shocks { heft_of(shock.blow.force) == :tap }
+  after.home == before.home
+    and after.color == before.color
+    and after.state is not :heaped(_)
+    and (if before.is_held() and are_sparing(shocks, before.set) { after == before })
+    and (if has_no_wallop(shocks) { hops_from_home(after) <= hops_from_home(before) })
+    and (if is_gentle { is_no_worse(before, after) })
+}
+
+pub spec fn has_ticked(before: Grain, after: Grain, shocks: [Shock], settings: Settings) -> Bool {
+  shaken = jolted_by_all(before, shocks, settings)
+  has_moved_on(shaken, after, settings)
+    and is_no_worse(shaken, after)
+    and is_settling(shaken, after)
 }
 
 // Between jolts, a grain stays in its set, lies still if it's heaped, and holds if it's held.

@@ -48,6 +48,10 @@ pub fn jolt_at(shock: Shock, set: SetId, column: Column) -> Jolt? {
   }
 }
 
+pub fn is_jolted(shocks: [Shock], set: SetId, column: Column) -> Bool {
+  shocks.any(shock => jolt_at(shock, set, column) is not none)
+}
+
 pub spec fn wood_to(shock: Shock, set: SetId, column: Column) -> Size {
   wood_between(shock.blow.spot(), spot_under(set, column))
 }

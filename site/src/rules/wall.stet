@@ -2,12 +2,12 @@
 import ./dice { Dice }
 import ./dunes { Dunes }
 import ./effects {
-  after_feeling, are_sparing, has_moved_on, has_no_wallop, hops_from_home, jolted, jolted_by_all,
-  jolts_empty_their_columns,
+  are_sparing, has_moved_on, has_no_wallop, has_ticked, hops_from_home, is_rightly_shaken,
+  jolted_by_all, shocks_shake_rightly,
 }
 import ./grain { Grain }
 import ./home { Home, grain_count, home_of }
-import ./jolt { Jolt, jolt_at }
+import ./jolt { is_jolted, jolt_at }
 import ./progress { are_helped, are_same_grains, are_settling, are_unharmed }
 import ./screen { Column }
 import ./sets { SetId }
@@ -101,93 +101,99 @@ pub fn Wall.tick(edit self, settings: Settings) {
   claim if is_gentle and old @shocks.size == 1 { are_helped((old @shocks)[0], before, @grains) }
   claim if old @shocks.is_empty() { are_settling(before, @grains) }
 
-  for done, shock in @shocks {
-    invariant every id in 0..grain_count {
-      @grains[id] == jolted_by_all(before[id], @shocks[..done], settings)
-    }
-
-    invariant if is_gentle and done == 1 { are_helped(@shocks[0], before, @grains) }
-
-    shake(edit @grains, edit @dunes, shock, settings)
-  }
-
-  @shocks = @shocks.map(shock => shock.next()).filter(shock => not shock.is_spent())
-  advance(edit @grains, edit @dunes, settings)
-}
-
-// Jolts the grains in every column that the shock's front is passing.
-fn shake(edit grains: [Grain], edit heaps: Dunes, shock: Shock, settings: Settings) {
-  proved require are_as_deep_as(heaps, grains)
-  claim are_as_deep_as(heaps, grains)
-  claim are_same_grains(old grains, grains)
-  claim every id, was in old grains { grains[id] == jolted(was, shock, settings) }
-  claim if shock.blow.force <= hardest_tap { are_unharmed(old grains, grains) }
-  claim if shock.blow.force <= hardest_tap { are_helped(shock, old grains, grains) }
-
-  jolts = lift_columns(edit heaps, shock)
-  jolt_grains(edit grains, jolts, settings)
-
-  // No grain is left lying in a column that was jolted, and the other columns keep theirs.
-  prove every set: SetId {
-    every column: Column {
-      heaps.depth(set, column) == grains.count(grain => grain.lies_in(set, column))
-    }
+  prove every id in 0..grain_count {
+    is_rightly_shaken(before[id], jolted_by_all(before[id], @shocks, settings), @shocks)
   } by {
-    jolts_empty_their_columns(old grains, grains, shock, settings, set, column)
+    shocks_shake_rightly(before[id], @shocks, settings)
   }
+
+  lifted = lift_columns(edit @dunes, @shocks)
+  move_grains(edit @grains, edit @dunes, lifted, @shocks, settings)
+  @shocks = @shocks.map(shock => shock.next()).filter(shock => not shock.is_spent())
 }
 
-fn jolt_grains(edit grains: [Grain], jolts: [Jolt?], settings: Settings) {
-  require jolts.size == dunes.column_count
-  claim every id, was in old grains {
-    grains[id]
-      == if was.footing() is some(column) and jolts[dunes.index_of(was.set, column)] is some(jolt) {
-        after_feeling(was, jolt, settings)
-      } else {
-        was
-      }
-  }
-
-  for edit grain in grains {
-    column = grain.footing() else continue
-    if jolts[dunes.index_of(grain.set, column)] is some(jolt) { grain.feel(jolt, settings) }
-  }
-}
-
-// Returns each column's jolt, and empties the columns that have one, whose grains all leap.
-fn lift_columns(edit heaps: Dunes, shock: Shock) -> List<Jolt?> {
-  claim result.size == dunes.column_count
-  claim every set in 0..sets.count {
-    every column in 0..screen.columns {
-      result[dunes.index_of(set, column)] == jolt_at(shock, set, column)
-    }
-  }
-
+// Empties each column that a shock is jolting, whose grains all leap. Returns which those are.
+fn lift_columns(edit heaps: Dunes, shocks: [Shock]) -> List<Bool> {
+  claim are_jolted_columns(result, shocks)
   claim every set: SetId {
     every column: Column {
       heaps.depth(set, column)
-        == if jolt_at(shock, set, column) is none { (old heaps).depth(set, column) } else { 0 }
+        == if is_jolted(shocks, set, column) { 0 } else { (old heaps).depth(set, column) }
     }
   }
 
-  jolts = List.filled_by(
+  lifted = List.filled_by(
     dunes.column_count,
-    index => jolt_at(shock, index / screen.columns, index % screen.columns),
+    index => is_jolted(shocks, index / screen.columns, index % screen.columns),
   )
-  for index, jolt in jolts {
-    if jolt is not none { heaps.clear(index / screen.columns, index % screen.columns) }
-  }
-
-  jolts
+  heaps.clear(lifted)
+  lifted
 }
 
-fn advance(edit grains: [Grain], edit heaps: Dunes, settings: Settings) {
-  proved require are_as_deep_as(heaps, grains)
+spec fn are_jolted_columns(lifted: [Bool], shocks: [Shock]) -> Bool {
+  lifted.size == dunes.column_count and every set: SetId {
+    every column: Column {
+      lifted[dunes.index_of(set, column)] == is_jolted(shocks, set, column)
+    }
+  }
+}
+
+// Just fetching the grains is much of a tick's cost, so this goes through them once, however many
+// shocks there are.
+fn move_grains(
+  edit grains: [Grain],
+  edit heaps: Dunes,
+  lifted: [Bool],
+  shocks: [Shock],
+  settings: Settings,
+) {
+  proved require are_jolted_columns(lifted, shocks)
+  proved require every set: SetId {
+    every column: Column {
+      heaps.depth(set, column)
+        == if is_jolted(shocks, set, column) {
+          0
+        } else {
+          grains.count(grain => grain.lies_in(set, column))
+        }
+    }
+  }
+
   claim are_as_deep_as(heaps, grains)
   claim are_same_grains(old grains, grains)
-  claim are_unharmed(old grains, grains) and are_settling(old grains, grains)
-  claim every id, was in old grains { was.state is not :heaped(_) or grains[id] == was }
-  claim every id, was in old grains { has_moved_on(was, grains[id], settings) }
+  claim every id, was in old grains { has_ticked(was, grains[id], shocks, settings) }
 
-  for edit grain in grains { grain.advance(settings, edit heaps) }
+  for done, edit grain in grains {
+    // The dunes have already let go of the grains that have yet to leap.
+    invariant every set: SetId {
+      every column: Column {
+        heaps.depth(set, column)
+          == grains.count(other => other.lies_in(set, column))
+            - if is_jolted(shocks, set, column) {
+              (old grains)[done..].count(other => other.lies_in(set, column))
+            } else {
+              0
+            }
+      }
+    }
+
+    proof shocks_shake_rightly(grain, shocks, settings)
+    if grain.footing() is some(column) and lifted[dunes.index_of(grain.set, column)] {
+      shake(edit grain, shocks, settings)
+    }
+
+    grain.advance(settings, edit heaps)
+  }
+}
+
+// A grain that holds on through one jolt feels the next.
+fn shake(edit grain: Grain, shocks: [Shock], settings: Settings) {
+  claim grain == jolted_by_all(old grain, shocks, settings)
+
+  for done, shock in shocks {
+    invariant grain == jolted_by_all(old grain, shocks[..done], settings)
+
+    column = grain.footing() else continue
+    if jolt_at(shock, grain.set, column) is some(jolt) { grain.feel(jolt, settings) }
+  }
 }
