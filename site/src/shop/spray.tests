@@ -8,19 +8,30 @@ test "each thrown grain is drawn in its color, from the set that it left to the 
   for _ in 0..120 {
     world.tick(Settings {})
     thrown = world.wall.grains.filter(grain => grain.state is :crossing(_, _))
-    specks = specks_of(world.wall.grains, world.televisions)
-    expect specks.map(speck => speck.color) == thrown.map(grain => grain.color)
+    specks = specks_of(world.wall.grains, world.televisions.map(pane_of))
+    expect specks.colors == thrown.map(grain => grain.color)
     for k, grain in thrown {
       :crossing(from, leap) = grain.state else panic("it was thrown")
       if leap.ticks_left == leap.ticks - 1 {
-        expect target_at(specks[k].at).set == from
+        expect target_at(speck_at(specks.places, k)).set == from
         departures += 1
       } else if leap.ticks_left == 0 {
-        expect target_at(specks[k].at).set == grain.set
+        expect target_at(speck_at(specks.places, k)).set == grain.set
         arrivals += 1
       }
     }
   }
 
   expect departures > 1000 and arrivals > 1000
+}
+
+test "a pane puts each point where its set does, while a wallop rocks them" {
+  var world = World.new()
+  world.obey(:strike(100))
+  for _ in 0..20 { world.tick(Settings {}) }
+  for television in world.televisions {
+    for point in [screen.middle_of(0, 47), screen.middle_of(63, 0), screen.middle_of(40, 30)] {
+      expect (pane_of(television).place_of(point) - television.place_of(point)).length() < 0.01
+    }
+  }
 }
