@@ -3,6 +3,7 @@ import browser
 import gpu
 import graphics
 import shading { Camera2d, Vec2, vec2 }
+import site
 import widgets/shortcuts
 import ./camera { Camera }
 import ./controls { Order, while_paused }
@@ -15,6 +16,7 @@ import ./rules/tally { Score, score_of }
 import ./scene
 import ./world { World }
 
+const config = site.Config { wasm: ["site/src/engine"] }
 const tick_seconds = 1.0 / 60.0
 
 var screen: HTMLCanvasElement? = none

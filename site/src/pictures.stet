@@ -25,9 +25,9 @@ pub fn texture_uv(tile: Vec2, uv: Vec2) -> Vec2 {
 
 // The grains are sent as plain words, which is far quicker than sending records. `cells` has the
 // color of each cell's held grain, whose alpha is one more than its glint, or else 0.
-data Words { cells: List<u32>, loose_places: List<u32>, loose_colors: List<u32> }
+pub data Words { cells: List<u32>, loose_places: List<u32>, loose_colors: List<u32> }
 
-fn words_of(grains: [Grain]) -> Words {
+pub fn words_of(grains: [Grain]) -> Words {
   var cells = List.filled(cells_across * cells_down, u32(0))
   var places = List.filled(grains.size, u32(0)), colors = List.filled(grains.size, u32(0))
   var loose = 0
@@ -52,8 +52,7 @@ fn words_of(grains: [Grain]) -> Words {
   Words { cells, loose_places: places, loose_colors: colors }
 }
 
-pub fn render(edit frame: Frame, grains: [Grain]) -> Texture {
-  words = words_of(grains)
+pub fn render(edit frame: Frame, words: Words) -> Texture {
   (width, height) = (cells_across * pixels_per_cell, cells_down * pixels_per_cell)
   sampler = Sampler { repeats: false, most_mipmaps: 4 }
   frame.render_to_texture(width, height, transparent, sampler: sampler, (edit pass) => {

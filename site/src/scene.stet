@@ -4,6 +4,7 @@ import gpu
 import graphics { Frame, RenderPass }
 import shading { Camera2d, black }
 import ./art/brush { paint }
+import ./engine
 import ./pictures
 import ./repairman/figure { figure }
 import ./repairman/signals
@@ -14,7 +15,7 @@ import ./world { World }
 pub fn draw(world: World, canvas: HTMLCanvasElement, view: Camera2d) {
   var frame = Frame.new(canvas)
   (pixel_size, time) = (view.size.y / F32(frame.height), world.time())
-  tiles = pictures.render(edit frame, world.wall.grains)
+  tiles = pictures.render(edit frame, engine.words(world.wall))
   frame.render_to_screen(black, (edit pass) => {
     pass.camera = view
     draw_furniture(edit pass, world, pixel_size)
@@ -25,7 +26,7 @@ pub fn draw(world: World, canvas: HTMLCanvasElement, view: Camera2d) {
       (pixel, tube) => tube.color_at(pixel, tiles, time, pixel_size),
     )
     paint(edit pass, figure(world.repairman, time), pixel_size)
-    spray.draw(edit pass, world.wall.grains, world.televisions)
+    spray.draw(edit pass, engine.specks(world.wall, world.televisions.map(spray.pane_of)))
     bursts = world.bursts.flat_map(burst => burst.shapes())
     paint(edit pass, bursts + signals.aim(world.repairman, world.televisions), pixel_size)
   })

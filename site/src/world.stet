@@ -1,16 +1,16 @@
 // The repair shop, and all that moves in it. scene.stet draws it.
-import shading { Vec2, noise, vec2 }
+import shading { Vec2, vec2 }
 import ./controls { Order, nudge_from, step_from, target_at }
+import ./engine
 import ./programs/listings
 import ./repairman/repairman { Repairman, Target }
 import ./repairman/rounds { Rounds }
 import ./repairman/signals { Burst, burst_ticks }
-import ./rules/home { Home }
 import ./rules/progress { are_same_grains }
 import ./rules/sets { SetId }
 import ./rules/settings { Settings }
 import ./rules/shock { Blow, Force, heft_of }
-import ./rules/tally { Tally, is_tally_of, tally_sets }
+import ./rules/tally { Tally, is_tally_of }
 import ./rules/wall { Wall }
 import ./shop/cabinets { cabinets }
 import ./shop/clutter { Thing, clutter }
@@ -48,17 +48,11 @@ pub fn World.new() -> World {
   claim result.rounds.is_his_wall
 
   programs = listings.programs()
-  wall = Wall.new(programs.flat_map(program => program.colors()), home => starts_held(home))
+  wall = engine.new_wall(programs.flat_map(program => program.colors()))
   (shelves, models) = (Shelves.new(), cabinets())
   televisions =
     List.filled_by(sets.count, set => Television.new(set, models[set], programs[set], shelves))
-  World { tallies: tally_sets(wall), wall, shelves, televisions }
-}
-
-// When the shop opens, a few tatters of each picture still hang above its heap.
-fn starts_held(home: Home) -> Bool {
-  at = vec2(F32(home.column + home.set * 70), F32(home.row))
-  noise(at * 0.07) + noise(at * 0.9) * 0.2 > 0.66 + F32(max(30 - home.row, 0)) * 0.05
+  World { tallies: engine.tallies(wall), wall, shelves, televisions }
 }
 
 // The time in seconds. It starts again each hour, since a shader's numbers have few digits.
@@ -124,11 +118,12 @@ pub fn World.tick(edit self, settings: Settings) {
   if @repairman.tick(@televisions) is some(blow) { @land(blow, settings) }
   for edit burst in @bursts { burst.age += 1 }
   @bursts.retain(burst => burst.age < burst_ticks)
-  @shelves.tick(@wall.shocks, settings.springiness)
-  for edit television in @televisions { television.tick(@wall.shocks, @shelves, settings) }
-  for edit thing in @things { thing.tick(@wall.shocks, settings) }
-  @wall.tick(settings)
-  before = replace(edit @tallies, tally_sets(@wall))
+  shocks = engine.shocks(@wall)
+  @shelves.tick(shocks, settings.springiness)
+  for edit television in @televisions { television.tick(shocks, @shelves, settings) }
+  for edit thing in @things { thing.tick(shocks, settings) }
+  engine.tick(edit @wall, settings)
+  before = replace(edit @tallies, engine.tallies(@wall))
   @take_stock(before)
 }
 
@@ -145,7 +140,7 @@ fn World.take_stock(edit self, before: [Tally]) {
 }
 
 fn World.land(edit self, blow: Blow, settings: Settings) {
-  @wall.strike(blow, settings.springiness)
+  engine.strike(edit @wall, blow, settings.springiness)
   @happenings.push(:blow(blow.force))
   if @watched != @repairman.target.set { @watched = blow.set }
   at = Target { set: blow.set, offset: blow.offset }.place(@televisions)

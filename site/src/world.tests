@@ -1,4 +1,5 @@
 import ./rules/dice { Dice }
+import ./rules/home { Home }
 import ./rules/tally { score_of }
 
 fn World.run(edit self, ticks: Int) {

@@ -76,12 +76,7 @@ pub proof fn some_way_is_as_short(from: Spot, to: Spot) {
 
 // `loss` is the strength that each unit of wood soaks up, and `front` is how far the shock has run.
 // `seed` decides which scraps of a picture it shakes free.
-pub type Shock {
-  pub readonly blow: Blow,
-  pub readonly seed: u32,
-  pub readonly front: Front = 0,
-  loss: Loss,
-}
+pub data Shock { blow: Blow, seed: u32, front: Front = 0, loss: Loss }
 
 pub fn Shock.new(blow: Blow, springiness: Percent, seed: u32) -> Shock {
   claim result.blow == blow and result.front == 0

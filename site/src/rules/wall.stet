@@ -14,7 +14,8 @@ import ./sets { SetId }
 import ./settings { Percent, Settings }
 import ./shock { Blow, Shock, hardest_tap }
 
-pub type Wall {
+// It's unique so that the page can leave it in Wasm, and not copy it at each call.
+pub unique type Wall {
   pub readonly grains: List<Grain>,
   pub readonly dunes: Dunes,
   pub readonly shocks: List<Shock> = [],

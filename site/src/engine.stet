@@ -1,0 +1,33 @@
+// All the work on the grains, which the page runs as Wasm. In JavaScript each grain would be
+// several objects, and a moving one would need new ones at every tick. The Wall stays in the Wasm's
+// memory, so the rest of the page can only reach it through these functions.
+import shading { noise, vec2 }
+import ./pictures { Words, words_of }
+import ./rules/home { Home }
+import ./rules/settings { Percent, Settings }
+import ./rules/shock { Blow, Shock }
+import ./rules/tally { Tally, tally_sets }
+import ./rules/wall { Wall }
+import ./shop/spray { Pane, Specks, specks_of }
+
+export fn new_wall(colors: [u32]) -> Wall { Wall.new(colors, home => starts_held(home)) }
+
+// When the shop opens, a few tatters of each picture still hang above its heap.
+fn starts_held(home: Home) -> Bool {
+  at = vec2(F32(home.column + home.set * 70), F32(home.row))
+  noise(at * 0.07) + noise(at * 0.9) * 0.2 > 0.66 + F32(max(30 - home.row, 0)) * 0.05
+}
+
+export fn strike(edit wall: Wall, blow: Blow, springiness: Percent) {
+  wall.strike(blow, springiness)
+}
+
+export fn tick(edit wall: Wall, settings: Settings) { wall.tick(settings) }
+
+export fn shocks(wall: Wall) -> List<Shock> { wall.shocks }
+
+export fn tallies(wall: Wall) -> List<Tally> { tally_sets(wall) }
+
+export fn words(wall: Wall) -> Words { words_of(wall.grains) }
+
+export fn specks(wall: Wall, panes: [Pane]) -> Specks { specks_of(wall.grains, panes) }
