@@ -2,13 +2,13 @@
 // several objects, and a moving one would need new ones at every tick. The Wall stays in the Wasm's
 // memory, so the rest of the page can only reach it through these functions.
 import shading { noise, vec2 }
-import ./pictures { Words, words_of }
+import ./pictures { Words }
 import ./rules/home { Home }
 import ./rules/settings { Percent, Settings }
 import ./rules/shock { Blow, Shock }
 import ./rules/tally { Tally, tally_sets }
 import ./rules/wall { Wall }
-import ./shop/spray { Pane, Specks, specks_of }
+import ./shop/spray { Pane, Specks }
 
 export fn new_wall(colors: [u32]) -> Wall { Wall.new(colors, home => starts_held(home)) }
 
@@ -28,6 +28,13 @@ export fn shocks(wall: Wall) -> List<Shock> { wall.shocks }
 
 export fn tallies(wall: Wall) -> List<Tally> { tally_sets(wall) }
 
-export fn words(wall: Wall) -> Words { words_of(wall.grains) }
+// What the GPU needs to draw the grains: those inside the sets, and those between them.
+export fn pack(wall: Wall, panes: [Pane]) -> (Words, Specks) {
+  var words = Words.new(), specks = Specks {}
+  for grain in wall.grains {
+    words.add(grain)
+    specks.add(grain, panes)
+  }
 
-export fn specks(wall: Wall, panes: [Pane]) -> Specks { specks_of(wall.grains, panes) }
+  (words, specks)
+}

@@ -25,31 +25,26 @@ pub fn texture_uv(tile: Vec2, uv: Vec2) -> Vec2 {
 
 // The grains are sent as plain words, which is far quicker than sending records. `cells` has the
 // color of each cell's held grain, whose alpha is one more than its glint, or else 0.
-pub data Words { cells: List<u32>, loose_places: List<u32>, loose_colors: List<u32> }
+pub data Words { cells: List<u32>, loose_places: List<u32> = [], loose_colors: List<u32> = [] }
 
-pub fn words_of(grains: [Grain]) -> Words {
-  var cells = List.filled(cells_across * cells_down, u32(0))
-  var places = List.filled(grains.size, u32(0)), colors = List.filled(grains.size, u32(0))
-  var loose = 0
-  for grain in grains {
-    left = sets.slot_of(grain.set) * screen.columns
-    bottom = (sets.shelf_of(grain.set) + 1) * screen.rows
-    if grain.state is :held(glint) {
-      cell = (bottom - 1 - grain.home.row) * cells_across + left + grain.home.column
-      cells[cell] = (grain.color & 0xffffff) | (u32(glint + 1) << 24)
-    } else if grain.state is not :crossing(_, _) {
-      at = grain.at()
-      x = left * screen.cell + at.x.clamp(inset, screen.width - inset)
-      y = bottom * screen.cell - at.y.clamp(inset, screen.height - inset)
-      places[loose] = (u32(x) << 16) | u32(y)
-      colors[loose] = grain.color
-      loose += 1
-    }
+pub fn Words.new() -> Words {
+  Words { cells: List.filled(cells_across * cells_down, u32(0)) }
+}
+
+// Adds a grain, if it's inside a set.
+pub fn Words.add(edit self, grain: Grain) {
+  left = sets.slot_of(grain.set) * screen.columns
+  bottom = (sets.shelf_of(grain.set) + 1) * screen.rows
+  if grain.state is :held(glint) {
+    cell = (bottom - 1 - grain.home.row) * cells_across + left + grain.home.column
+    @cells[cell] = (grain.color & 0xffffff) | (u32(glint + 1) << 24)
+  } else if grain.state is not :crossing(_, _) {
+    at = grain.at()
+    x = left * screen.cell + at.x.clamp(inset, screen.width - inset)
+    y = bottom * screen.cell - at.y.clamp(inset, screen.height - inset)
+    @loose_places.push((u32(x) << 16) | u32(y))
+    @loose_colors.push(grain.color)
   }
-
-  places.truncate(loose)
-  colors.truncate(loose)
-  Words { cells, loose_places: places, loose_colors: colors }
 }
 
 pub fn render(edit frame: Frame, words: Words) -> Texture {

@@ -1,6 +1,8 @@
 import test_tabs { BrowserTab, TestColor }
+import ./engine
 import ./rules/screen { Point }
 import ./rules/settings { Settings }
+import ./shop/spray { pane_of }
 import ./shop/television { Television }
 import ./visiting { color, is_dark, look, open_shop }
 import ./world { World }
@@ -23,7 +25,7 @@ test "during a wallop, each grain in a set is sent once, in its color, to its pl
   world.obey(:strike(100))
   for _ in 0..5 {
     for _ in 0..25 { world.tick(Settings {}) }
-    words = words_of(world.wall.grains)
+    (words, _) = engine.pack(world.wall, world.televisions.map(pane_of))
     check_held(words, world.wall.grains)
     check_loose(words, world.wall.grains)
   }

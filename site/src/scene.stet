@@ -15,7 +15,8 @@ import ./world { World }
 pub fn draw(world: World, canvas: HTMLCanvasElement, view: Camera2d) {
   var frame = Frame.new(canvas)
   (pixel_size, time) = (view.size.y / F32(frame.height), world.time())
-  tiles = pictures.render(edit frame, engine.words(world.wall))
+  (words, specks) = engine.pack(world.wall, world.televisions.map(spray.pane_of))
+  tiles = pictures.render(edit frame, words)
   frame.render_to_screen(black, (edit pass) => {
     pass.camera = view
     draw_furniture(edit pass, world, pixel_size)
@@ -26,7 +27,7 @@ pub fn draw(world: World, canvas: HTMLCanvasElement, view: Camera2d) {
       (pixel, tube) => tube.color_at(pixel, tiles, time, pixel_size),
     )
     paint(edit pass, figure(world.repairman, time), pixel_size)
-    spray.draw(edit pass, engine.specks(world.wall, world.televisions.map(spray.pane_of)))
+    spray.draw(edit pass, specks)
     bursts = world.bursts.flat_map(burst => burst.shapes())
     paint(edit pass, bursts + signals.aim(world.repairman, world.televisions), pixel_size)
   })

@@ -43,12 +43,6 @@ pub fn Specks.add(edit self, grain: Grain, panes: [Pane]) {
 
 fn speck_at(places: [F32], index: Size) -> Vec2 { vec2(places[index * 2], places[index * 2 + 1]) }
 
-pub fn specks_of(grains: [Grain], panes: [Pane]) -> Specks {
-  var specks = Specks {}
-  for grain in grains { specks.add(grain, panes) }
-  specks
-}
-
 pub fn draw(edit pass: RenderPass, specks: Specks) {
   (places, colors, view) = (gpu.Buffer.of(specks.places), gpu.Buffer.of(specks.colors), pass.camera)
   pass.draw(

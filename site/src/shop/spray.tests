@@ -1,4 +1,5 @@
 import ../controls { target_at }
+import ../engine
 import ../rules/settings { Settings }
 import ../world { World }
 
@@ -8,7 +9,7 @@ test "each thrown grain is drawn in its color, from the set that it left to the 
   for _ in 0..120 {
     world.tick(Settings {})
     thrown = world.wall.grains.filter(grain => grain.state is :crossing(_, _))
-    specks = specks_of(world.wall.grains, world.televisions.map(pane_of))
+    (_, specks) = engine.pack(world.wall, world.televisions.map(pane_of))
     expect specks.colors == thrown.map(grain => grain.color)
     for k, grain in thrown {
       :crossing(from, leap) = grain.state else panic("it was thrown")
