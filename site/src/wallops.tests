@@ -1,7 +1,11 @@
 // A run of wallops, which is the most work that the shop is ever given.
+import test_tabs { wait }
+import ./engine
 import ./rules/grain { Grain }
 import ./rules/settings { Percent, Settings }
 import ./rules/tally { Score, score_of }
+import ./shop/spray { pane_of }
+import ./visiting { counts, open_shop }
 import ./world { World }
 
 // The key 3 is pressed thirty times, once every 20 ticks. `look` sees the shop after each tick.
@@ -37,3 +41,26 @@ test "thirty wallops take each grain along the same path as ever" {
   expect run_wallops(springiness, 1500, world => stir_in(edit hash, world.wall.grains)) == score
   expect hash == paths
 }
+
+test "thirty wallops leave the same counts on the page, where the wall is in Wasm" with test_tabs {
+  set_time_limit(240s)
+  (springiness, expected) = each(("50", [5885, 24_960, 6019]), ("100", [876, 22_427, 13_561]))
+  tab = open_shop()
+  tab.type("Springiness", springiness)
+
+  // Each frame then has five ticks, and there's a press at every fourth frame.
+  tab.set_frame_rate(12)
+  wait(1040ms)
+  for _ in 0..10 {
+    for gap in [333ms, 334ms, 333ms] {
+      tab.press("3")
+      wait(gap)
+    }
+  }
+
+  wait(15s)
+  expect counts(tab) == expected
+}
+
+// site/test/wallop_cost.mjs counts the work of this, and of `run_wallops`.
+fn pack_for_gpu(world: World) { _ = engine.pack(world.wall, world.televisions.map(pane_of)) }
