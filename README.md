@@ -8,15 +8,6 @@ It's written in Stet, and needs a browser that has WebGPU.
     stet test     # needs Chromium, for the tests that look at the picture
     stet prove
 
-## Open questions
-
-The spec doesn't settle these.
-
-- **Should the wall be saved?** A reload starts it again, and resets the sliders and switches.
-- **May he ignore fast clicks?** He keeps three blows waiting at most. If he kept them all, he'd go on long after you stop.
-- **Are three strengths enough for the keyboard?** A pointer has all those between. A held key could wind him up, where now it repeats its blow.
-- **Should the rules allow for screens that are off center?** They take each to be in the middle of its cabinet, so the hardest jolt can be nine columns to one side of the fist. To allow for that, the lightest tap would have to carry farther.
-
 ## What you can do
 
 Point at a set, and the repairman rides his ladder to it. Press to wind him up, and let go to land the blow. Or choose a set with the arrow keys, move his fist along it with Shift and left or right, and strike with 1, 2 or 3.
@@ -25,11 +16,13 @@ Point at a set, and the repairman rides his ladder to it. Press to wind him up, 
 - **A thump** takes up to about a second. Three good ones raise about half a picture, and shake scraps out of its neighbors. His hand steadies the set that he hits.
 - **A wallop** takes longer. It throws scraps into the next set, where they swirl and sink. Strike that set, and they hop toward their own.
 
+The keyboard has just those three strengths, where a pointer has all those between.
+
 Only the latest press counts. A second finger, or a key that strikes, calls off the one that's being held.
 
 He lands nearly four blows a second at most, and ignores any that's asked for while three are waiting. So of 20 clicks at six a second he lands 15, and he stops soon after you do.
 
-Each blow on a set improves its loose grains' aim, most of all under the fist. Once a picture is whole, it starts to play.
+Each blow on a set improves its loose grains' aim, most of all under the fist. A grain doesn't catch while it's hopping between sets, rolling down a dune, or still rising from being shaken free. Once a picture is whole, it starts to play.
 
 **Gravity** changes how high grains leap and how fast they fall. **Springiness** changes how far a shock carries. **Cling** changes how near a grain has to pass, and how hard it is to shake free.
 
@@ -39,9 +32,11 @@ Leave him for ten seconds, or two as the shop opens, and he works alone. Moving 
 - **It's yours from the first blow that he takes from you,** for the rest of the visit. Pointing, the arrows, the sliders and the switches don't make it yours, and nor does a press that's called off, or a blow that's ignored.
 - **On your wall he only taps,** though a hard blow that he had already let fly lands before your first. He only starts on a tap while some grain lies in a heap, since those in the air may yet catch. So once all twelve are whole, he just admires them.
 
+Nothing is saved. A reload starts the wall afresh, and resets the sliders and switches.
+
 ## The rules
 
-The rules are in site/src/rules, and keep their state in whole numbers.
+The rules are in site/src/rules, and keep their state in whole numbers. They take each screen to be in the middle of its cabinet, so the hardest jolt can be nine columns to one side of the fist.
 
 ### Proved
 
@@ -72,6 +67,7 @@ The rules are in site/src/rules, and keep their state in whole numbers.
 ### Only tested
 
 - How much a blow raises, shakes free or throws, how hard it jolts each set, and how much each slider does.
+- That thirty wallops take every grain along a recorded path, and leave the same counts on the page.
 - Which figure of the score is which, and that a picture counts as whole just when all its grains are home.
 - That each grain starts with the color of its home in its set's program.
 - That the repairman reaches any set and lands a blow within a second and a half, even on bouncing shelves, keeps up with one every 16 ticks, and lands 15 of 20 at six a second.
@@ -81,19 +77,33 @@ The rules are in site/src/rules, and keep their state in whole numbers.
 - That every grain is sent to the GPU once, in its color, for the screen that it's in or the air between two. pictures.tests then looks at over twenty points of each of the twelve screens, as the shop opens.
 - The rest of what the page shows. app.tests reads its text, and looks in the picture for a rising newsreader, flying scraps, cabinets, shelves, shocks, the repairman, his gauge and the cat.
 
-The tests only check that the sound runs without an error. The page has only been run on Chromium's software GPU. A long run of wallops on the springiest shelves keeps most grains in the air, which can slow it to about ten frames a second.
+The tests only check that the sound runs without an error. The page has only been run on Chromium's software GPU.
+
+## Speed
+
+These are the milliseconds that an average frame takes on the built page, in Chromium on a four-core Xeon, with no drawing. A key is pressed three times a second for ten seconds.
+
+| | At 60 frames a second | At 30, by `stet profile` |
+|-|-:|-:|
+| At rest | 3.0 | 4.0 |
+| Taps | 4.0 | 5.9 |
+| Wallops | 5.4 | 8.5 |
+| Wallops at full Springiness | 5.4 | 8.5 |
+
+`stet test --scripts` runs site/test/wallop_cost.mjs. That counts the work of a tick under wallops, and of packing its grains for the GPU, and fails if either grows by a quarter, or if the page loses its Wasm. It doesn't count the rest of the drawing.
 
 ## The code
 
 | In site/src | |
 |-|-|
 | rules/ | Grains, dunes and shocks. Start with wall.stet, and then grain.stet |
+| engine.stet | The page's way to the wall, which it keeps in Wasm |
 | world.stet, scene.stet | One ticks everything, and the other draws it |
 | art/ | The flat shapes and letters that everything is painted with. There are no images |
 | programs/ | The twelve pictures |
 | shop/, repairman/ | The furniture and the man |
 | app.stet, page/ | The page, its controls and its sound |
 
-The grains move on the CPU, and the GPU only draws. So if a browser takes its GPU away, the shop waits and loses nothing. Blows that are asked for meanwhile are ignored, but the sliders and switches still count.
+The grains move on the CPU, as Wasm, and the GPU only draws. So if a browser takes its GPU away, the shop waits and loses nothing. Blows that are asked for meanwhile are ignored, but the sliders and switches still count.
 
 The page uses Stet's look and its shortcuts widget, with the browser's own sliders and switches. It has no tables, dialogs or menus for the other parts to serve.
