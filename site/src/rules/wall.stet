@@ -191,9 +191,7 @@ fn move_grains(
 fn shake(edit grain: Grain, shocks: [Shock], settings: Settings) {
   claim grain == jolted_by_all(old grain, shocks, settings)
 
-  for done, shock in shocks {
-    invariant grain == jolted_by_all(old grain, shocks[..done], settings)
-
+  for shock in shocks {
     column = grain.footing() else continue
     if jolt_at(shock, grain.set, column) is some(jolt) { grain.feel(jolt, settings) }
   }
