@@ -32,7 +32,33 @@ Leave him for ten seconds, or two as the shop opens, and he works alone. Moving 
 - **It's yours from the first blow that he takes from you,** for the rest of the visit. Pointing, the arrows, the sliders and the switches don't make it yours, and nor does a press that's called off, or a blow that's ignored.
 - **On your wall he only taps,** though a hard blow that he had already let fly lands before your first. He only starts on a tap while some grain lies in a heap, since those in the air may yet catch. So once all twelve are whole, he just admires them.
 
-Nothing is saved. A reload starts the wall afresh, and resets the sliders and switches.
+The line under the picture says which set he's at. If some of that set's own grains are in other sets, it gives how many, and names the set that has most. A tie goes to the first, as a page is read, and a grain between sets counts where it's going.
+
+The close-up comes with a small map of the wall. Touch a set on it to go there without striking.
+
+Only the job book's bests are saved. A reload starts the shop afresh, and resets the sliders and switches.
+
+## Jobs
+
+The job book has six jobs, and you can open any of them.
+
+| Job | The wall at the start | To be whole | Par |
+|-|-|-|-:|
+| The six o'clock news | As the shop opens | The news | 8 |
+| Both ends | As the shop opens | The cartoon and the cooking show | 16 |
+| Neighbors | As the shop opens | The news and the football | 20 |
+| Mind next door | The test card as the shop opens, and the rest whole | All twelve | 12 |
+| Away match | A whole wall, settled after the key 3 on the middle of the football | The football | 20 |
+| Closing time | As the shop opens | All twelve | 130 |
+
+- **A job always starts the same,** at rest, with him aimed at the middle of the news. The sliders are locked at their middles, except that Mind next door has Springiness 0. He never works alone in a job. If you flip that switch there, it counts once you're back in the shop.
+- **A set is marked** whenever it's wanted and isn't whole, even if you break it after the job is done.
+- **Each blow that lands counts one.** One that's ignored or called off counts nothing.
+- **The job is done** at the first moment when its pictures are all whole, no blow is waiting and no shock is running. A press that you're still holding isn't a waiting blow. The count then stops, though you can go on striking.
+- **You get three stars** at par or under, two within one and a half times par, and otherwise one.
+- **A best is the lowest count of a finished attempt,** in any tab. Matching it isn't a new best. If the browser can't save bests or read them back, the jobs still play.
+- **Opening a job, starting again or going back to the shop** drops any press that's held and any blows that are waiting, his own among them. An unfinished job records nothing. Just looking in the book stops nothing.
+- **The shop stands still during a job,** and comes back as you left it. A blow of yours that he took there has made the wall yours, even if it was then dropped. He waits his usual ten seconds before he works alone again.
 
 ## The rules
 
