@@ -67,7 +67,7 @@ canvas {
 }
 
 .hint {
-  flex: 1 1 29rem;
+  flex: 1 1 47rem;
   min-width: 0;
 }
 
@@ -111,7 +111,7 @@ canvas {
 }
 
 /* In a narrower window, the hint has a row of its own. */
-@media (max-width: 1480px) {
+@media (max-width: 1880px) {
   .counter {
     row-gap: 0.15rem;
   }
@@ -125,7 +125,15 @@ canvas {
   }
 
   .job {
-    flex: 1 1 18rem;
+    flex: 1 1 47rem;
+  }
+}
+
+/* Here the ticket can need two lines, so it always has room for them. */
+@media (max-width: 800px) {
+  .job {
+    height: 2lh;
+    white-space: normal;
   }
 }
 

@@ -10,7 +10,7 @@ import ./controls { Order, while_paused }
 import ./page/counter { Counter }
 import ./page/keys
 import ./page/sound
-import ./page/ticket { ticket_for }
+import ./page/ticket { ticket_in }
 import ./pointers { Gesture, Pointers }
 import ./rules/tally { Score, score_of }
 import ./scene
@@ -84,9 +84,8 @@ task play {
 }
 
 fn report(world: World) {
-  set = world.repairman.target.set
   @score = score_of(world.tallies)
-  @job = ticket_for(world.televisions[set].program.title, world.tallies[set])
+  @job = ticket_in(world)
 }
 
 view Page() {

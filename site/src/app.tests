@@ -181,6 +181,18 @@ test "the keys move him and strike, and the ticket follows" {
   expect tab.has_text(css(".job"), "At the ballet") and tab.value("Gravity") == "49"
 }
 
+test "the ticket says where a walloped set's grains have gone, and the hint says how to wallop" {
+  set_time_limit(120s)
+  tab = open_shop()
+  expect tab.has_text(css(".hint"), "Hold longer to wallop.")
+  for key in ["right", "3"] { tab.press(key) }
+  wait(1500ms)
+  expect tab.has_text(css(".job"), " 1,337 of its own are in other sets, and the news has most.")
+  tab.press("up")
+  wait(200ms)
+  expect tab.has_text(css(".job"), "At the moon shot") and not tab.has_text(css(".job"), "its own")
+}
+
 test "a phone gets a close-up, which follows the blows" {
   set_time_limit(120s)
   tab = open_shop(width: 360)

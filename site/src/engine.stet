@@ -3,7 +3,9 @@
 // memory, so the rest of the page can only reach it through these functions.
 import shading { noise, vec2 }
 import ./pictures { Words }
+import ./rules/away { Away, away_from }
 import ./rules/home { Home }
+import ./rules/sets { SetId }
 import ./rules/settings { Percent, Settings }
 import ./rules/shock { Blow, Shock }
 import ./rules/tally { Tally, tally_sets }
@@ -27,6 +29,8 @@ export fn tick(edit wall: Wall, settings: Settings) { wall.tick(settings) }
 export fn shocks(wall: Wall) -> List<Shock> { wall.shocks }
 
 export fn tallies(wall: Wall) -> List<Tally> { tally_sets(wall) }
+
+export fn away(wall: Wall, home: SetId) -> Away? { away_from(wall, home) }
 
 // What the GPU needs to draw the grains: those inside the sets, and those between them.
 export fn pack(wall: Wall, panes: [Pane]) -> (Words, Specks) {

@@ -5,7 +5,7 @@ import test_tabs { BrowserTab, TestColor, css, open_blank_tab, wait }
 pub fn open_shop(works_alone: Bool = false, width: Int = 870) -> BrowserTab {
   tab = open_blank_tab()
   tab.add_gpu()
-  tab.resize(width, 600)
+  tab.resize(width, 618)
   tab.set_frame_rate(10)
   tab.visit("/")
   tab.set_gpu_drawing(false)

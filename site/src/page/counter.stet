@@ -24,7 +24,7 @@ pub view Counter(score: Score, job: Str, on.order: Order) {
     </div>
     <div class="hint">
       <p>
-        "Click a set to tap it. " <b>"Hold and let go"</b> " to thump it."
+        "Click to tap. " <b>"Hold and let go"</b> " to thump. Hold longer to wallop."
         <span class="wide-only">" Or use the arrows (Shift aims) and 1, 2, 3."</span>
       </p>
       <p class="job">{job}</p>

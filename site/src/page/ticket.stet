@@ -1,8 +1,17 @@
 // The repair ticket for the set that the repairman is at.
+import ../engine
 import ../rules/screen
 import ../rules/tally { Tally }
+import ../world { World }
 
-pub fn ticket_for(title: Str, tally: Tally) -> Text {
+pub fn ticket_in(world: World) -> Text {
+  set = world.repairman.target.set
+  ticket = ticket_for(world.televisions[set].program.title, world.tallies[set])
+  away = engine.away(world.wall, set) else return ticket
+  "{ticket} {whereabouts(away.count, world.televisions[away.most_in].program.title)}"
+}
+
+fn ticket_for(title: Str, tally: Tally) -> Text {
   missing = screen.cell_count - tally.held
   picture = if missing == 0 { "whole" } else { "{missing.with_noun("grain", "grains")} to go" }
   strays = if tally.strays == 0 { "" } else { ", with {tally.strays.with_noun("stray", "strays")}" }
@@ -13,3 +22,10 @@ expect ticket_for("the news", Tally { held: 3072 }) == "At the news: whole."
 
 expect ticket_for("the news", Tally { held: 3071, heaped: 3, strays: 2 })
   == "At the news: 1 grain to go, with 2 strays."
+
+fn whereabouts(count: Int, host: Str) -> Text {
+  if count == 1 { return "1 of its own is in {host}." }
+  "{count.with_commas()} of its own are in other sets, and {host} has most."
+}
+
+expect whereabouts(1, "the ballet") == "1 of its own is in the ballet."
