@@ -2,17 +2,34 @@
 // several objects, and a moving one would need new ones at every tick. The Wall stays in the Wasm's
 // memory, so the rest of the page can only reach it through these functions.
 import shading { noise, vec2 }
+import ./jobs/job { Start, football, test_card }
 import ./pictures { Words }
 import ./rules/away { Away, away_from }
 import ./rules/home { Home }
 import ./rules/sets { SetId }
 import ./rules/settings { Percent, Settings }
-import ./rules/shock { Blow, Shock }
+import ./rules/shock { Blow, Shock, most_force }
 import ./rules/tally { Tally, tally_sets }
 import ./rules/wall { Wall }
 import ./shop/spray { Pane, Specks }
 
-export fn new_wall(colors: [u32]) -> Wall { Wall.new(colors, home => starts_held(home)) }
+export fn new_wall(colors: [u32], start: Start) -> Wall {
+  claim every id, grain in result.grains { grain.color == colors[id] }
+
+  var wall = Wall.new(colors, home => match start {
+    :opening => starts_held(home)
+    :one_broken => home.set != test_card or starts_held(home)
+    :walloped => true
+  })
+
+  if start == :walloped {
+    middling = Settings {}
+    wall.strike(Blow { set: football, force: most_force }, middling.springiness)
+    while not wall.is_at_rest() { wall.tick(middling) }
+  }
+
+  wall
+}
 
 // When the shop opens, a few tatters of each picture still hang above its heap.
 fn starts_held(home: Home) -> Bool {

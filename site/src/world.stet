@@ -2,6 +2,7 @@
 import shading { Vec2, vec2 }
 import ./controls { Order, nudge_from, step_from, target_at }
 import ./engine
+import ./jobs/job { Job, Start, news }
 import ./programs/listings
 import ./repairman/repairman { Repairman, Target }
 import ./repairman/rounds { Rounds }
@@ -29,8 +30,8 @@ pub type World {
   pub readonly repairman: Repairman = Repairman.new(),
   pub readonly bursts: List<Burst> = [],
   pub readonly happenings: List<Happening> = [],
+  pub readonly works_alone: Bool = true,
   rounds: Rounds = Rounds.new(),
-  works_alone: Bool = true,
   watched: SetId = 5,
   ticks: Int = 0,
 }
@@ -47,8 +48,21 @@ pub type World {
 pub fn World.new() -> World {
   claim result.rounds.is_his_wall
 
+  World.with_wall(:opening)
+}
+
+pub fn World.for_job(job: Job) -> World {
+  claim not result.works_alone and result.repairman.blows.is_empty()
+
+  var world = World.with_wall(job.start)
+  world.repairman.aim_at(Target { set: news })
+  world.works_alone = false
+  world
+}
+
+fn World.with_wall(start: Start) -> World {
   programs = listings.programs()
-  wall = engine.new_wall(programs.flat_map(program => program.colors()))
+  wall = engine.new_wall(programs.flat_map(program => program.colors()), start)
   (shelves, models) = (Shelves.new(), cabinets())
   televisions =
     List.filled_by(sets.count, set => Television.new(set, models[set], programs[set], shelves))
@@ -99,7 +113,8 @@ pub fn World.obey(edit self, order: Order) {
   if @repairman.blows.size > waiting_before { @rounds.give_up_wall() }
 }
 
-pub fn World.tick(edit self, settings: Settings) {
+// Returns the blow that lands in this tick, if one does.
+pub fn World.tick(edit self, settings: Settings) -> ignorable Blow? {
   // The wall is ticked once, and struck by the blow that the repairman lands, and by no other.
   claim Wall.tick.calls.size == 1 and Wall.strike.calls.size <= 1
   claim before Wall.tick(_, sliders) { sliders == settings }
@@ -109,13 +124,26 @@ pub fn World.tick(edit self, settings: Settings) {
 
   claim after Repairman.tick(_, _) returned some(_) { Wall.strike called }
 
+  claim Wall.strike.calls.size == Int(result is not none)
+
+  // Unless he works alone, he adds no blow of his own to those that are waiting.
+  claim @works_alone == old @works_alone
+  claim if not @works_alone {
+    if result is some(blow) {
+      old @repairman.blows == [blow] + @repairman.blows
+    } else {
+      @repairman.blows == old @repairman.blows
+    }
+  }
+
   // The close-up never leaves the set that he's aimed at.
   claim if old @watched == @repairman.target.set { @watched == old @watched }
 
   @ticks += 1
   @happenings.clear()
   if @works_alone { @rounds.tick(edit @repairman, @tallies) }
-  if @repairman.tick(@televisions) is some(blow) { @land(blow, settings) }
+  landing = @repairman.tick(@televisions)
+  if landing is some(blow) { @land(blow, settings) }
   for edit burst in @bursts { burst.age += 1 }
   @bursts.retain(burst => burst.age < burst_ticks)
   shocks = engine.shocks(@wall)
@@ -125,6 +153,7 @@ pub fn World.tick(edit self, settings: Settings) {
   engine.tick(edit @wall, settings)
   before = replace(edit @tallies, engine.tallies(@wall))
   @take_stock(before)
+  landing
 }
 
 fn World.take_stock(edit self, before: [Tally]) {

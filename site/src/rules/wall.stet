@@ -74,6 +74,11 @@ pub fn Wall.strike(edit self, blow: Blow, springiness: Percent) {
   @shocks.push(Shock.new(blow, springiness, @blow_count))
 }
 
+// Whether a tick would change nothing, not even a glint.
+pub fn Wall.is_at_rest(self) -> Bool {
+  @shocks.is_empty() and @grains.all(grain => grain.state is :held(0) | :heaped(_))
+}
+
 // Moves everything on by a sixtieth of a second.
 pub fn Wall.tick(edit self, settings: Settings) {
   spec before = old @grains
