@@ -1,5 +1,6 @@
 // What a person can tell the repairman to do.
 import shading { Vec2, vec2 }
+import ./jobs/job { Job }
 import ./repairman/repairman { Target }
 import ./rules/sets { Side }
 import ./rules/shock { Force, widest_offset }
@@ -15,6 +16,11 @@ pub type Order =
   | nudge(Side)
   | strike(Force)
   | work_alone(Bool)
+  | open_job(Job)
+  | back_to_shop
+
+// Whether it takes him away from the wall that he's at. Opening the same job starts it again.
+pub fn Order.is_leaving(self) -> Bool { self is :open_job(_) | :back_to_shop }
 
 // What an order comes to while the shop is paused. No blow is saved up for later, but he has to
 // keep up with the press, or it would land on the wrong set, and the switch has to mean what it
@@ -22,7 +28,7 @@ pub type Order =
 pub fn while_paused(order: Order) -> Order? {
   match order {
     :let_fly | :relax => :relax
-    :point(_) | :wind_up | :work_alone(_) => order
+    :point(_) | :wind_up | :work_alone(_) | :open_job(_) | :back_to_shop => order
     :step(_, _) | :nudge(_) | :strike(_) => none
   }
 }

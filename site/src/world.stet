@@ -31,7 +31,7 @@ pub type World {
   pub readonly bursts: List<Burst> = [],
   pub readonly happenings: List<Happening> = [],
   pub readonly works_alone: Bool = true,
-  rounds: Rounds = Rounds.new(),
+  pub readonly rounds: Rounds = Rounds.new(),
   watched: SetId = 5,
   ticks: Int = 0,
 }
@@ -89,7 +89,11 @@ pub fn World.obey(edit self, order: Order) {
   spec is_blow = order is :strike(_) or (order is :let_fly and is_pressing)
   spec is_taken = is_blow and old @repairman.blows.size < 3
   claim @rounds.is_his_wall == (old @rounds.is_his_wall and not is_taken)
-  claim is_taken or @repairman.blows == old @repairman.blows
+  claim if order.is_leaving() {
+    @repairman.blows.is_empty() and @repairman.force() is none
+  } else {
+    is_taken or @repairman.blows == old @repairman.blows
+  }
 
   waiting_before = @repairman.blows.size
   @rounds.interrupt(edit @repairman)
@@ -108,6 +112,7 @@ pub fn World.obey(edit self, order: Order) {
       @works_alone = is_allowed
       @rounds.resume()
     }
+    :open_job(_) | :back_to_shop => @repairman.down_tools()
   }
 
   if @repairman.blows.size > waiting_before { @rounds.give_up_wall() }

@@ -36,8 +36,8 @@ pub type Repairman {
   arm: Arm = :free,
 }
   claim if @arm is :swinging(_) { not @blows.is_empty() }
-  // Only asking for a blow, or landing one, changes those that are waiting.
-  claim every method except [strike, let_fly, tick, swing] { @blows == (old self).blows }
+  // Only asking for a blow, landing one, or downing tools changes those that are waiting.
+  claim every method except [strike, let_fly, tick, swing, down_tools] { @blows == (old self).blows }
 
 pub fn Repairman.new() -> Repairman { Repairman {} }
 
@@ -101,6 +101,14 @@ pub fn Repairman.relax(edit self) {
   claim @force() is none
 
   @wound_ticks = none
+}
+
+// He drops his wind-up and every blow that's waiting, even one that he's swinging for.
+pub fn Repairman.down_tools(edit self) {
+  claim @force() is none and @blows.is_empty()
+
+  (@wound_ticks, @arm) = (none, :free)
+  @blows.clear()
 }
 
 // He takes a moment to enjoy his work, unless he's given more.

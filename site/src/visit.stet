@@ -1,0 +1,51 @@
+// All that's going on in the page: the shop, and the job that's open, if one is.
+import ./controls { Order }
+import ./jobs/attempt { Attempt }
+import ./rules/settings { Settings }
+import ./world { World }
+
+pub type Visit { pub readonly shop: World, pub readonly attempt: Attempt? = none }
+  // Nothing done in a job changes the shop's wall, or whose it is.
+  claim every method {
+    if old @attempt is not none {
+      identical(@shop.wall, old @shop.wall)
+        and @shop.rounds.is_his_wall == old @shop.rounds.is_his_wall
+    }
+  }
+  // No press or blow is left waiting in the shop, to land when the job is over.
+  claim if @attempt is not none {
+    @shop.repairman.blows.is_empty() and @shop.repairman.force() is none
+  }
+
+pub fn Visit.new() -> Visit { Visit { shop: World.new() } }
+
+// The one that's shown.
+pub fn Visit.world(self) -> read World {
+  if @attempt is some(attempt) { attempt.world } else { @shop }
+}
+
+pub fn Visit.obey(edit self, order: Order) {
+  // Nothing done before an attempt has any part in it.
+  claim match order {
+    :open_job(job) => @attempt is some(fresh) and identical(fresh, Attempt.new(job))
+    :back_to_shop => @attempt is none
+    else => @attempt?.standing == old @attempt?.standing
+  }
+
+  // The switch for working alone is the shop's, wherever it's flipped.
+  if edit @attempt is some(attempt) and order is not :work_alone(_) {
+    attempt.obey(order)
+  } else {
+    @shop.obey(order)
+  }
+
+  if order is :open_job(job) { @attempt = Attempt.new(job) }
+  if order is :back_to_shop { @attempt = none }
+}
+
+// The sliders are the shop's.
+pub fn Visit.tick(edit self, sliders: Settings) {
+  claim if old @attempt is not none { identical(@shop, old @shop) }
+
+  if edit @attempt is some(attempt) { attempt.tick() } else { @shop.tick(sliders) }
+}

@@ -1,0 +1,113 @@
+import shading { vec2 }
+import ./controls { while_paused }
+import ./jobs/attempt { Standing }
+import ./jobs/job { Job }
+import ./rules/dice { Dice }
+import ./rules/shock { Force }
+
+// The forces of the blows that land in some ticks.
+fn Visit.run(edit self, ticks: Int, sliders: Settings = Settings {}) -> List<Force> {
+  var landed = List<Force>()
+  for _ in 0..ticks {
+    @tick(sliders)
+    for happening in @world().happenings {
+      if happening is :blow(force) { landed.push(force) }
+    }
+  }
+
+  landed
+}
+
+test "the shop's grains carry on from mid-air, as if there had been no job" {
+  set_time_limit(120s)
+  heavy = Settings { gravity: 80 }
+  var visit = Visit.new(), unbroken = Visit.new()
+  visit.obey(:strike(100))
+  unbroken.obey(:strike(100))
+  expect visit.run(30, heavy) == [100] and unbroken.run(30, heavy) == [100]
+  expect visit.shop.wall.grains.any(grain => grain.state is :crossing(_, _))
+
+  visit.obey(:open_job(:mind_next_door))
+  visit.obey(:work_alone(true))
+  expect visit.run(120 * 60, heavy).is_empty()
+  visit.obey(:strike(100))
+  expect visit.run(60, heavy) == [100]
+  visit.obey(:back_to_shop)
+  expect not visit.shop.rounds.is_his_wall
+  visit.obey(:work_alone(false))
+  for _ in 0..100 {
+    expect visit.shop.wall.grains == unbroken.shop.wall.grains
+    expect visit.run(1, heavy).is_empty() and unbroken.run(1, heavy).is_empty()
+  }
+}
+
+test "each move drops the press that's held and the blows that are waiting, even in mid-swing" {
+  set_time_limit(120s)
+  (from, move) = each(
+    (Order.back_to_shop, Order.open_job(:neighbors)),
+    (Order.open_job(:neighbors), Order.open_job(:neighbors)),
+    (Order.open_job(:neighbors), Order.open_job(:both_ends)),
+    (Order.open_job(:neighbors), Order.back_to_shop),
+  )
+  var visit = Visit.new()
+  for order in [from, :strike(30), :strike(40), :strike(50), :wind_up] { visit.obey(order) }
+  expect visit.run(each(0, 3)).is_empty()
+  for order in [move, :back_to_shop] {
+    visit.obey(order)
+    visit.obey(:let_fly)
+    expect visit.run(120).is_empty() and (visit.attempt?.standing.blows else 0) == 0
+  }
+}
+
+test "blows in a job leave the shop's wall his, and he thumps there once he's left alone" {
+  var visit = Visit.new()
+  expect visit.run(155).is_empty() and visit.shop.repairman.force() is not none
+  for order in [Order.open_job(:closing_time), :strike(24)] { visit.obey(order) }
+  expect visit.run(60) == [24]
+  visit.obey(:back_to_shop)
+  expect visit.run(600).is_empty() and shock.heft_of(visit.run(120)[0]) == :thump
+}
+
+test "the switch for working alone counts in the shop, though it's flipped in a job" {
+  var visit = Visit.new()
+  for order in [Order.open_job(:neighbors), :work_alone(false), :back_to_shop] { visit.obey(order) }
+  expect visit.run(900).is_empty()
+}
+
+test "a move is made even while the shop is paused" {
+  move = each(Order.open_job(:away_match), Order.back_to_shop)
+  expect while_paused(move) == move
+}
+
+test "in any run of orders, the count is the blows that have landed since the job was opened" {
+  set_time_limit(120s)
+  var visit = Visit.new(), dice = Dice.new(7, 0)
+  var expected: Standing? = none
+  var counted = 0
+  for _ in 0..400 {
+    place = vec2(F32(dice.between(0, 1640)), F32(dice.between(0, 900)))
+    orders: List<Order> = [
+      :point(place),
+      :wind_up,
+      :let_fly,
+      :relax,
+      :strike(dice.between(20, 100)),
+      :work_alone(dice.chance(70)),
+    ]
+    job = Job.all[dice.between(0, 5)]
+    move: Order = if dice.chance(75) { :open_job(job) } else { :back_to_shop }
+    order = if dice.chance(5) { move } else { orders[dice.between(0, 5)] }
+    visit.obey(order)
+    if order is :open_job(_) { expected = Standing { job } }
+    if order is :back_to_shop { expected = none }
+    landed = visit.run(dice.between(0, 15)).size
+    if edit expected is some(standing) {
+      standing.blows += landed
+      counted += landed
+    }
+
+    expect visit.attempt?.standing == expected
+  }
+
+  expect counted > 30
+}
