@@ -4,6 +4,8 @@
 :root {
   --brass: #e8b858;
   --cream: #f6e6c4;
+  --ink: #3a2416;
+  --binding: #7c1c1c;
 }
 
 html, body {
@@ -16,10 +18,11 @@ html, body {
 main {
   height: 100dvh;
   display: grid;
-  grid-template: minmax(0, 1fr) auto / minmax(0, 1fr);
+  grid-template: "docket" auto "picture" minmax(0, 1fr) "counter" auto / minmax(0, 1fr);
 }
 
 canvas {
+  grid-area: picture;
   display: block;
   width: 100%;
   height: 100%;
@@ -36,7 +39,112 @@ canvas {
   color: var(--cream);
 }
 
+/* In the shop its one button hangs in a corner of the picture. In a job it's a strip of paper. */
+.docket {
+  grid-area: picture;
+  place-self: start end;
+  z-index: 1;
+  padding: 0.4rem 0.75rem;
+}
+
+.docket.in-job {
+  grid-area: docket;
+  place-self: stretch;
+  display: flex;
+  flex-wrap: wrap;
+  align-items: baseline;
+  gap: 0.1rem 1.25rem;
+  color: var(--ink);
+  background: linear-gradient(var(--cream), #e6d0a0);
+  border-bottom: 2px solid #8a5a30;
+}
+
+.docket h2, .book h2 {
+  margin: 0;
+  font: bold 1.15rem Georgia, serif;
+  color: var(--binding);
+}
+
+.docket p {
+  margin: 0;
+}
+
+.goal {
+  flex: 1 1 auto;
+  font-size: 0.85rem;
+}
+
+/* It has room for a long count, so that the picture stays put as that grows. */
+.blows {
+  min-width: 10.5rem;
+  text-align: right;
+  font-variant-numeric: tabular-nums;
+}
+
+.moves {
+  display: flex;
+  align-self: center;
+  gap: 0.4rem;
+  margin-left: auto;
+}
+
+.moves button, .book header button {
+  color: var(--cream);
+  background: var(--binding);
+  border: 1px solid var(--brass);
+}
+
+.moves button:hover, .book header button:hover {
+  background: #9c2824;
+}
+
+/* A ledger, with ruled paper in a red binding. */
+.book {
+  box-sizing: border-box;
+  width: min(36rem, 100vw - 1rem);
+  max-width: none;
+  padding: 0.9rem clamp(0.4rem, 3vw, 1.25rem);
+  color: var(--ink);
+  background: var(--cream);
+  border: 5px solid var(--binding);
+  border-left-width: 14px;
+  border-radius: 4px 12px 12px 4px;
+}
+
+.book header {
+  display: flex;
+  align-items: center;
+  justify-content: space-between;
+}
+
+.book h2 {
+  font-size: 1.5rem;
+}
+
+.book div, .book table, .book tr, .book th, .book td {
+  background: none;
+  border-color: #c8a870;
+}
+
+.book tbody tr:is(:hover, :focus-within) {
+  background: #ecd6a4;
+}
+
+.book th, .book td {
+  padding-inline: 0.4rem;
+}
+
+.book .row-link {
+  font: bold 1rem Georgia, serif;
+  color: var(--ink);
+}
+
+.book small {
+  display: block;
+}
+
 .counter {
+  grid-area: counter;
   display: flex;
   flex-wrap: wrap;
   align-items: center;

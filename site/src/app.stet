@@ -7,14 +7,16 @@ import site
 import widgets/shortcuts
 import ./camera { Camera }
 import ./controls { Order, while_paused }
+import ./jobs/attempt { Standing }
 import ./page/counter { Counter }
+import ./page/docket { Docket }
 import ./page/keys
 import ./page/sound
 import ./page/ticket { ticket_in }
 import ./pointers { Gesture, Pointers }
 import ./rules/tally { Score, score_of }
 import ./scene
-import ./world { World }
+import ./visit { Visit }
 
 const config = site.Config { wasm: ["site/src/engine"] }
 const tick_seconds = 1.0 / 60.0
@@ -23,10 +25,12 @@ var screen: HTMLCanvasElement? = none
 var has_gpu: Bool? = none
 var shown: Camera2d = Camera.new().view(1)
 var score = Score {}
-var job = ""
+var ticket_text = ""
+var standing: Standing? = none
 var orders: List<Order> = []
 var listener = shortcuts.Listener()
 var pointers = Pointers.new()
+var is_key_dropped = false
 
 fn place_of(event: PointerEvent) -> Vec2 {
   uv = vec2(F32(event.x / max(event.width, 1.0)), F32(event.y / max(event.height, 1.0)))
@@ -34,6 +38,17 @@ fn place_of(event: PointerEvent) -> Vec2 {
 }
 
 fn hear(event: PointerEvent, gesture: Gesture) { @orders += @pointers.hear(event.id, gesture) }
+
+fn give(order: Order) {
+  @orders.push(order)
+  if order.is_leaving() { @is_key_dropped = true }
+}
+
+// A key that's held repeats, but not on a wall other than the one where it went down.
+fn hear_key(event: KeyEvent) {
+  if not event.repeat { @is_key_dropped = false }
+  if @listener.press(event, keys.commands) is some(order) and not @is_key_dropped { give(order) }
+}
 
 // A browser may take its GPU away, as after a long sleep, and then have none for a while.
 task find_gpu {
@@ -52,7 +67,7 @@ task find_gpu {
 task play {
   run while @screen is some(canvas)
 
-  var world = World.new(), lens = Camera.new()
+  var visit = Visit.new(), lens = Camera.new()
   var last_frame = await Window.next_frame(), unspent = tick_seconds / 4.0
   loop {
     now = await Window.next_frame()
@@ -64,36 +79,36 @@ task play {
 
     given = replace(edit @orders, [])
     if @has_gpu != true {
-      for order in given.filter_map(while_paused) { world.obey(order) }
+      for order in given.filter_map(while_paused) { visit.obey(order) }
+      if given.any(order => order.is_leaving()) { report(visit) }
       continue
     }
 
-    for order in given { world.obey(order) }
+    for order in given { visit.obey(order) }
     while unspent >= tick_seconds {
-      world.tick(counter.sliders)
-      sound.play(world)
-      lens.tick(world.focus(), counter.is_close_up)
+      visit.tick(counter.sliders)
+      sound.play(visit.world())
+      lens.tick(visit.world().focus(), counter.is_close_up)
       unspent -= tick_seconds
     }
 
-    report(world)
+    report(visit)
     graphics.resize_to_display(canvas)
     @shown = lens.view(F32(canvas.width) / F32(max(canvas.height, 1)))
-    scene.draw(world, canvas, @shown)
+    scene.draw(visit.world(), canvas, @shown)
   }
 }
 
-fn report(world: World) {
-  @score = score_of(world.tallies)
-  @job = ticket_in(world)
+fn report(visit: Visit) {
+  @score = score_of(visit.world().tallies)
+  @ticket_text = ticket_in(visit.world())
+  @standing = visit.attempt?.standing
 }
 
 view Page() {
-  <main
-    class="dark"
-    on.keydown={if @listener.press(event, keys.commands) is some(order) { @orders.push(order) }}
-  >
+  <main class="dark" on.keydown={hear_key(event)}>
     <h1 class="sr-only">"One Good Thump"</h1>
+    <Docket standing={@standing} on.order={give(value)}/>
     <canvas
       role="img"
       aria-label="Twelve televisions, whose pictures are made of loose grains"
@@ -104,7 +119,12 @@ view Page() {
       on.contextmenu={event.prevent_default()}
       on.pointercancel={hear(event, :cancel)}
     ></canvas>
-    <Counter score={@score} job={@job} on.order={@orders.push(value)}/>
+    <Counter
+      score={@score}
+      ticket={@ticket_text}
+      locked={@standing?.job.settings()}
+      on.order={give(value)}
+    />
     if @has_gpu == false { <p class="no-gpu">"This page needs WebGPU."</p> }
   </main>
 }

@@ -72,3 +72,11 @@ pub fn counts(tab: BrowserTab) -> List<Int> {
     .list()
     .filter_map(word => word.to_int())
 }
+
+pub fn open_job(tab: BrowserTab, title: Str) {
+  for target in ["Job book", title] { tab.click(target) }
+  wait(200ms)
+}
+
+// What the docket says of the count and the par.
+pub fn blows(tab: BrowserTab) -> Text { tab.texts(css(".blows"))[0] }

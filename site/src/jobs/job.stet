@@ -13,13 +13,13 @@ pub const cooking_show = 7
 // settled after a wallop on the football.
 pub type Start = opening | one_broken | walloped
 
-pub table Job | title: Str | goal: Str | start: Start | springiness: Percent | par: Int {
-  six_o_clock_news | "The six o'clock news" | "the news" | :opening | 50 | 8
-  both_ends | "Both ends" | "the cartoon and the cooking show" | :opening | 50 | 16
-  neighbors | "Neighbors" | "the news and the football" | :opening | 50 | 20
-  mind_next_door | "Mind next door" | "all twelve" | :one_broken | 0 | 12
-  away_match | "Away match" | "the football" | :walloped | 50 | 20
-  closing_time | "Closing time" | "all twelve" | :opening | 50 | 130
+pub table Job      | title: Str             | goal: Str                          | start: Start | springiness: Percent | par: Int {
+  six_o_clock_news | "The six o'clock news" | "the news"                         | :opening     | 50                   | 8
+  both_ends        | "Both ends"            | "the cartoon and the cooking show" | :opening     | 50                   | 16
+  neighbors        | "Neighbors"            | "the news and the football"        | :opening     | 50                   | 20
+  mind_next_door   | "Mind next door"       | "all twelve"                       | :one_broken  | 0                    | 12
+  away_match       | "Away match"           | "the football"                     | :walloped    | 50                   | 20
+  closing_time     | "Closing time"         | "all twelve"                       | :opening     | 50                   | 130
 }
 
 // Whether a set has to be whole.

@@ -6,12 +6,13 @@ import ../rules/sets
 import ../rules/tally { Score }
 import ./sound
 
+// These are the shop's. A job has its own, which are locked.
 pub var sliders = Settings {}
 
 // On a phone, the grains of all twelve sets would be too small to see.
 pub var is_close_up = window.inner_width < 700 or window.inner_height < 450
 
-pub view Counter(score: Score, job: Str, on.order: Order) {
+pub view Counter(score: Score, ticket: Str, locked: Settings?, on.order: Order) {
   var works_alone = true
   var has_sound = false
 
@@ -27,16 +28,16 @@ pub view Counter(score: Score, job: Str, on.order: Order) {
         "Click to tap. " <b>"Hold and let go"</b> " to thump. Hold longer to wallop."
         <span class="wide-only">" Or use the arrows (Shift aims) and 1, 2, 3."</span>
       </p>
-      <p class="job">{job}</p>
+      <p class="job">{ticket}</p>
     </div>
     // A slider that has the focus keeps the arrow keys for itself.
     <div
       class="sliders"
       on.keydown={if event.key.starts_with("Arrow") { event.stop_propagation() }}
     >
-      <Slider label="Gravity" level={edit @sliders.gravity}/>
-      <Slider label="Springiness" level={edit @sliders.springiness}/>
-      <Slider label="Cling" level={edit @sliders.cling}/>
+      <Slider label="Gravity" level={edit @sliders.gravity} locked={locked?.gravity}/>
+      <Slider label="Springiness" level={edit @sliders.springiness} locked={locked?.springiness}/>
+      <Slider label="Cling" level={edit @sliders.cling} locked={locked?.cling}/>
     </div>
     <div class="switches">
       <Switch
@@ -50,8 +51,15 @@ pub view Counter(score: Score, job: Str, on.order: Order) {
   </footer>
 }
 
-view Slider(label: Str, edit level: Percent) {
-  <label>{label} <input type="range" min="0" max="100" value={edit @level}/></label>
+view Slider(label: Str, edit level: Percent, locked: Percent?) {
+  <label>
+    {label}
+    if locked is some(fixed) {
+      <input type="range" min="0" max="100" value={fixed} disabled/>
+    } else {
+      <input type="range" min="0" max="100" value={edit @level}/>
+    }
+  </label>
 }
 
 view Switch(label: Str, edit is_on: Bool, ...input) {

@@ -37,7 +37,9 @@ pub type Repairman {
 }
   claim if @arm is :swinging(_) { not @blows.is_empty() }
   // Only asking for a blow, landing one, or downing tools changes those that are waiting.
-  claim every method except [strike, let_fly, tick, swing, down_tools] { @blows == (old self).blows }
+  claim every method except [strike, let_fly, tick, swing, down_tools] {
+    @blows == (old self).blows
+  }
 
 pub fn Repairman.new() -> Repairman { Repairman {} }
 

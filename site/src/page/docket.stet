@@ -1,0 +1,35 @@
+// The docket above the picture, which has the job in hand. In the shop it has just the book.
+import icons { Icon }
+import ../controls { Order }
+import ../jobs/attempt { Standing }
+import ./book { Book }
+
+pub view Docket(standing: Standing?, on.order: Order) {
+  var is_book_open = false
+
+  <header class="docket" class.in-job={standing is not none}>
+    if standing is some(now) {
+      <h2>{now.job.title}</h2>
+      <p class="goal">"To be whole: {now.job.goal}"</p>
+      <p class="blows"><b>{now.blows.with_noun("blow", "blows")}</b> " · par {now.job.par}"</p>
+    }
+    <div class="moves">
+      if standing is some(now) {
+        <button class="small" on.click={on.order(:open_job(now.job))}>"Start again"</button>
+        <button class="small" on.click={on.order(:back_to_shop)}>"Back to the shop"</button>
+      }
+      <button class="small" aria-haspopup="dialog" on.click={@is_book_open = true}>
+        <Icon name={icons.book_open}/>"Job book"
+      </button>
+    </div>
+  </header>
+  if @is_book_open {
+    <Book
+      on.choose={
+        @is_book_open = false
+        on.order(:open_job(value))
+      }
+      on.close={@is_book_open = false}
+    />
+  }
+}
