@@ -98,6 +98,39 @@ canvas {
   background: #9c2824;
 }
 
+.verdict {
+  grid-area: picture;
+  place-self: start center;
+  z-index: 1;
+}
+
+.verdict:has(p) {
+  display: flex;
+  align-items: center;
+  gap: 0.75rem;
+  margin-top: 0.3rem;
+  padding: 0.3rem 0.7rem;
+  white-space: nowrap;
+  color: var(--cream);
+  background: #1e120b;
+  border: 2px solid var(--brass);
+  border-radius: 8px;
+}
+
+.verdict p {
+  margin: 0;
+  font: clamp(0.85rem, 3.7vw, 1.3rem) Georgia, serif;
+}
+
+.verdict b, .verdict .stars {
+  color: var(--brass);
+}
+
+.book .stars {
+  white-space: nowrap;
+  color: #a86408;
+}
+
 /* A ledger, with ruled paper in a red binding. */
 .book {
   box-sizing: border-box;

@@ -9,8 +9,9 @@ import ./camera { Camera }
 import ./controls { Order, while_paused }
 import ./jobs/attempt { Standing }
 import ./page/counter { Counter }
-import ./page/docket { Docket }
+import ./page/docket { Docket, Verdict }
 import ./page/keys
+import ./page/record
 import ./page/sound
 import ./page/ticket { ticket_in }
 import ./pointers { Gesture, Pointers }
@@ -86,7 +87,7 @@ task play {
 
     for order in given { visit.obey(order) }
     while unspent >= tick_seconds {
-      visit.tick(counter.sliders)
+      if visit.tick(counter.sliders) is some(finish) { record.enter(finish) }
       sound.play(visit.world())
       lens.tick(visit.world().focus(), counter.is_close_up)
       unspent -= tick_seconds
@@ -109,6 +110,7 @@ view Page() {
   <main class="dark" on.keydown={hear_key(event)}>
     <h1 class="sr-only">"One Good Thump"</h1>
     <Docket standing={@standing} on.order={give(value)}/>
+    <Verdict standing={@standing} on.order={give(value)}/>
     <canvas
       role="img"
       aria-label="Twelve televisions, whose pictures are made of loose grains"

@@ -1,6 +1,6 @@
 // Playing the jobs on the page, and moving between them and the shop.
 import test_tabs { BrowserTab, css, role, wait }
-import ./visiting { blows, counts, hold, open_job, open_shop, point_at, touch }
+import ./visiting { bests, blows, counts, hold, open_job, open_shop, point_at, touch }
 
 with test_tabs
 
@@ -128,7 +128,7 @@ test "only the blows that land are counted, and those that are waiting never rea
   for _ in 0..3 { tab.press("2") }
   tab.click("Back to the shop")
   wait(9s)
-  expect counts(tab) == before
+  expect counts(tab) == before and bests(tab) == List<Text>.filled(6, "– ☆☆☆")
 
   // The wall is still his, so he thumps. A tap would raise about 450.
   while counts(tab) == before { wait(100ms) }

@@ -1,6 +1,7 @@
 // All that's going on in the page: the shop, and the job that's open, if one is.
 import ./controls { Order }
 import ./jobs/attempt { Attempt }
+import ./jobs/bests { Finish }
 import ./rules/settings { Settings }
 import ./world { World }
 
@@ -43,9 +44,17 @@ pub fn Visit.obey(edit self, order: Order) {
   if order is :back_to_shop { @attempt = none }
 }
 
-// The sliders are the shop's.
-pub fn Visit.tick(edit self, sliders: Settings) {
+// The sliders are the shop's. Returns a finish in the one tick in which a job is done.
+pub fn Visit.tick(edit self, sliders: Settings) -> ignorable Finish? {
+  claim if old @attempt is not none {
+    last Attempt.tick returned finish and result == finish
+  } else {
+    result is none
+  }
+
   claim if old @attempt is not none { identical(@shop, old @shop) }
 
-  if edit @attempt is some(attempt) { attempt.tick() } else { @shop.tick(sliders) }
+  if edit @attempt is some(attempt) { return attempt.tick() }
+  @shop.tick(sliders)
+  none
 }

@@ -80,3 +80,21 @@ pub fn open_job(tab: BrowserTab, title: Str) {
 
 // What the docket says of the count and the par.
 pub fn blows(tab: BrowserTab) -> Text { tab.texts(css(".blows"))[0] }
+
+// Each job's fewest blows and their stars, as the book shows them.
+pub fn bests(tab: BrowserTab) -> List<Text> {
+  tab.click("Job book")
+  (fewest, stars) = (tab.texts(css(".book td:nth-child(3)")), tab.texts(css(".book .stars")))
+  tab.click("Close")
+  List.filled_by(fewest.size, row => "{fewest[row]} {stars[row]}")
+}
+
+// Presses a key some times, and waits for the grains after each.
+pub fn strike(tab: BrowserTab, key: Str, times: Int = 1) {
+  for _ in 0..times {
+    tab.press(key)
+    wait(3s)
+  }
+}
+
+pub fn verdict(tab: BrowserTab) -> List<Text> { tab.texts(css(".verdict p, .verdict button")) }

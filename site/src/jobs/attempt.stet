@@ -4,6 +4,7 @@ import ../engine
 import ../rules/sets { SetId }
 import ../rules/wall { Wall }
 import ../world { World }
+import ./bests { Finish }
 import ./job { Job }
 
 // `blows` is the count, which stops once the job is done.
@@ -33,7 +34,11 @@ pub fn Attempt.obey(edit self, order: Order) {
   @world.obey(order)
 }
 
-pub fn Attempt.tick(edit self) {
+// Returns a finish in the one tick in which the job is done.
+pub fn Attempt.tick(edit self) -> ignorable Finish? {
+  claim (result is not none) == (@standing.is_done and not old @standing.is_done)
+  claim if result is some(finish) { finish.job == @standing.job and finish.blows == @standing.blows }
+
   // Until the job is done, the count goes up just when the wall is struck.
   claim if not old @standing.is_done {
     @standing.blows == old @standing.blows + Wall.strike.calls.size
@@ -49,11 +54,12 @@ pub fn Attempt.tick(edit self) {
   }
 
   landed = @world.tick(@standing.job.settings())
-  if @standing.is_done { return }
+  if @standing.is_done { return none }
   if landed is not none { @standing.blows += 1 }
   @standing.is_done = @unmended().is_empty()
     and @world.repairman.blows.is_empty()
     and engine.shocks(@world.wall).is_empty()
+  if @standing.is_done { Finish { job: @standing.job, blows: @standing.blows } } else { none }
 }
 
 spec fn is_finished(job: Job, world: World) -> Bool {

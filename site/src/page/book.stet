@@ -2,17 +2,24 @@
 import fields
 import extra/data_table
 import widgets/dialog
-import ../jobs/job { Job }
+import ../jobs/job { Job, Stars }
+import ./record
 
-data Entry { job: Job, par: Int }
+data Entry { job: Job, par: Int, best: Int?, stars: Stars? }
 Entry is fields.Fields
 
 pub view Book(on.choose: Job, on.close) {
   live columns = [
     data_table.column("job", "Job", sortable: false),
     data_table.column("par", "Par", sortable: false, numeric: true),
+    data_table.column("best", "Fewest blows", sortable: false, numeric: true),
+    data_table.column("stars", "Stars", sortable: false),
   ]
-  live entries = Job.all.map(job => Entry { job, par: job.par })
+  live entries = Job.all.map(job => {
+    best = record.best(job)
+    Entry { job, par: job.par, best, stars: best.map(blows => job.stars_for(blows)) }
+  })
+
   live table = data_table.table(@entries, entry => entry.job.name, @columns)
 
   <dialog.Dialog class="book light" aria-label="Job book" on.close={on.close()}>
@@ -34,9 +41,18 @@ pub view Book(on.choose: Job, on.close) {
             </button>
             <small>"Mend {entry.job.goal}"</small>
           }
-          else => "{entry.par}"
+          "par" => "{entry.par}"
+          "best" => if entry.best is some(best) { "{best}" } else { "–" }
+          else => <StarRow earned={entry.stars else 0}/>
         }
       }
     </data_table.Table>
+    if record.is_unsaved { <small>"This browser can't keep your bests for another visit."</small> }
   </dialog.Dialog>
+}
+
+pub view StarRow(earned: Int) {
+  <span class="stars" role="img" aria-label={earned.with_noun("star", "stars")}>
+    "{"★".repeat(earned)}{"☆".repeat(3 - earned)}"
+  </span>
 }

@@ -2,7 +2,8 @@
 import icons { Icon }
 import ../controls { Order }
 import ../jobs/attempt { Standing }
-import ./book { Book }
+import ./book { Book, StarRow }
+import ./record
 
 pub view Docket(standing: Standing?, on.order: Order) {
   var is_book_open = false
@@ -32,4 +33,20 @@ pub view Docket(standing: Standing?, on.order: Order) {
       on.close={@is_book_open = false}
     />
   }
+}
+
+// It stands over the shop's sign, and leaves the sets free to be struck.
+pub view Verdict(standing: Standing?, on.order: Order) {
+  <div class="verdict" role="status">
+    if standing is some(now) and now.is_done {
+      <p>
+        <StarRow earned={now.job.stars_for(now.blows)}/>
+        " Done in {now.blows}."
+        if record.is_new_best { <b>" A new best!"</b> }
+      </p>
+      if now.job.next() is some(next) {
+        <button class="small primary" on.click={on.order(:open_job(next))}>"Next job"</button>
+      }
+    }
+  </div>
 }

@@ -1,0 +1,95 @@
+// Finishing a job on the page, and the bests that the browser keeps.
+import test_tabs { BrowserTab, css, role, wait }
+import ./visiting { bests, blows, counts, open_job, open_shop, strike, verdict }
+
+with test_tabs
+
+const news = "The six o'clock news"
+
+fn thump_the_news_whole(tab: BrowserTab) {
+  for to_go in ["1,760", "1,424", "810", "434", "89", "3"] {
+    strike(tab, "2")
+    expect tab.texts(css(".job")) == ["At the news: {to_go} grains to go."]
+    expect verdict(tab).is_empty()
+  }
+
+  strike(tab, "2")
+  expect tab.texts(css(".job")) == ["At the news: whole."] and blows(tab) == "7 blows · par 8"
+}
+
+fn reload(tab: BrowserTab) {
+  tab.reload()
+  tab.set_gpu_drawing(false)
+  wait(200ms)
+}
+
+fn start_again(tab: BrowserTab) {
+  tab.click("Start again")
+  wait(200ms)
+}
+
+test "a best outlasts a reload, and a worse or equal count, and each attempt plays alike" {
+  set_time_limit(400s)
+  tab = open_shop()
+  open_job(tab, news)
+  thump_the_news_whole(tab)
+  expect verdict(tab) == ["★★★ Done in 7. A new best!", "Next job"]
+  expect tab.is_visible(role(:img, "3 stars"))
+  strike(tab, "2")
+  expect blows(tab) == "7 blows · par 8"
+
+  reload(tab)
+  expect tab.count(css(".blows")) == 0 and counts(tab) == [5315, 31_549, 0]
+  expect bests(tab) == ["7 ★★★"] + List<Text>.filled(5, "– ☆☆☆")
+
+  open_job(tab, news)
+  strike(tab, "1", times: 12)
+  expect verdict(tab) == ["★★☆ Done in 12.", "Next job"] and bests(tab)[0] == "7 ★★★"
+  start_again(tab)
+  strike(tab, "3", times: 2)
+  start_again(tab)
+  expect blows(tab) == "0 blows · par 8" and counts(tab)[0] == 5315
+  thump_the_news_whole(tab)
+  expect verdict(tab) == ["★★★ Done in 7.", "Next job"]
+
+  tab.click("Next job")
+  wait(200ms)
+  expect tab.texts(css(".docket h2")) == ["Both ends"] and verdict(tab).is_empty()
+}
+
+test "two tabs that finish in the same frame keep the better count" {
+  set_time_limit(400s)
+  (first, second) = (open_shop(), open_shop())
+  (quick, slow) = if each(true, false) { (first, second) } else { (second, first) }
+  for tab in [quick, slow] { open_job(tab, news) }
+
+  // A tap on the far side of the wall adds to the count, and does nothing for the news.
+  for key in ["up", "right", "right", "1", "left", "left", "down"] { slow.press(key) }
+  wait(3s)
+  while verdict(quick).is_empty() or verdict(slow).is_empty() {
+    for tab in [first, second] { tab.press("2") }
+    wait(3s)
+  }
+
+  expect blows(quick) == "7 blows · par 8" and blows(slow) == "8 blows · par 8"
+  expect bests(quick)[0] == "7 ★★★" and bests(slow)[0] == "7 ★★★"
+  quick.close()
+  reload(slow)
+  expect bests(slow)[0] == "7 ★★★"
+}
+
+test "a job still plays when bests can't be read or saved" {
+  set_time_limit(240s)
+  tab = open_shop()
+  tab.store_file("bests/six_o_clock_news-5", "not JSON")
+  tab.store_file("bests/six_o_clock_news-0", `{"job":"six_o_clock_news","blows":0}`)
+  tab.store_file("bests/neighbors-31", `{"job":"neighbors","blows":31}`)
+  reload(tab)
+  tab.set_storage_full(true)
+  expect bests(tab)[..3] == ["– ☆☆☆", "– ☆☆☆", "31 ★☆☆"]
+  open_job(tab, news)
+  thump_the_news_whole(tab)
+  expect verdict(tab) == ["★★★ Done in 7. A new best!", "Next job"] and bests(tab)[0] == "7 ★★★"
+  tab.click("Job book")
+  expect tab.is_visible("This browser can't keep your bests for another visit.")
+}
