@@ -96,7 +96,7 @@ task play {
     report(visit)
     graphics.resize_to_display(canvas)
     @shown = lens.view(F32(canvas.width) / F32(max(canvas.height, 1)))
-    scene.draw(visit.world(), canvas, @shown)
+    scene.draw(visit.world(), visit.marked(), canvas, @shown)
   }
 }
 

@@ -1,6 +1,9 @@
 // Finishing a job on the page, and the bests that the browser keeps.
 import test_tabs { BrowserTab, css, role, wait }
-import ./visiting { bests, blows, counts, open_job, open_shop, strike, verdict }
+import ./shop/shelves { resting_top }
+import ./visiting {
+  bests, blows, color, counts, is_amber, look, open_job, open_shop, strike, verdict,
+}
 
 with test_tabs
 
@@ -92,4 +95,37 @@ test "a job still plays when bests can't be read or saved" {
   expect verdict(tab) == ["★★★ Done in 7. A new best!", "Next job"] and bests(tab)[0] == "7 ★★★"
   tab.click("Job book")
   expect tab.is_visible("This browser can't keep your bests for another visit.")
+}
+
+// The sets that have a yellow label on the shelf under them.
+fn marked(tab: BrowserTab) -> List<Int> {
+  look(tab)
+  List.filled_by(12, set => set).filter(set => {
+    x = 235 + set % 4 * 390 + 41
+    is_amber(color(tab, x, resting_top(set / 4, F32(x)).to_int_clamped(0, 990) + 14))
+  })
+}
+
+test "the picture marks the wanted sets until they're whole, and one that a thump has harmed" {
+  set_time_limit(400s)
+  tab = open_shop()
+  expect marked(tab).is_empty()
+  open_job(tab, "Both ends")
+  expect marked(tab) == [4, 7]
+
+  open_job(tab, "Mind next door")
+  expect marked(tab) == [3]
+  for key in ["up", "right", "right"] { tab.press(key) }
+  strike(tab, "1", times: 12)
+  expect verdict(tab) == ["★★★ Done in 12. A new best!", "Next job"] and marked(tab).is_empty()
+
+  start_again(tab)
+  for key in ["up", "right", "right"] { tab.press(key) }
+  strike(tab, "2")
+  strike(tab, "1", times: 12)
+  expect tab.texts(css(".job")) == ["At the test card: whole."] and verdict(tab).is_empty()
+  expect marked(tab) == [2]
+  tab.press("left")
+  wait(200ms)
+  expect tab.texts(css(".job")) == ["At the moon shot: 48 grains to go."]
 }

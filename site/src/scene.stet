@@ -8,11 +8,12 @@ import ./engine
 import ./pictures
 import ./repairman/figure { figure }
 import ./repairman/signals
+import ./rules/sets { SetId }
 import ./shop/room
 import ./shop/spray
 import ./world { World }
 
-pub fn draw(world: World, canvas: HTMLCanvasElement, view: Camera2d) {
+pub fn draw(world: World, marked: [SetId], canvas: HTMLCanvasElement, view: Camera2d) {
   var frame = Frame.new(canvas)
   (pixel_size, time) = (view.size.y / F32(frame.height), world.time())
   (words, specks) = engine.pack(world.wall, world.televisions.map(spray.pane_of))
@@ -26,7 +27,8 @@ pub fn draw(world: World, canvas: HTMLCanvasElement, view: Camera2d) {
       tube => tube.quad(),
       (pixel, tube) => tube.color_at(pixel, tiles, time, pixel_size),
     )
-    paint(edit pass, figure(world.repairman, time), pixel_size)
+    marks = marked.flat_map(set => world.televisions[set].mark())
+    paint(edit pass, marks + figure(world.repairman, time), pixel_size)
     spray.draw(edit pass, specks)
     bursts = world.bursts.flat_map(burst => burst.shapes())
     paint(edit pass, bursts + signals.aim(world.repairman, world.televisions), pixel_size)

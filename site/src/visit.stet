@@ -2,6 +2,7 @@
 import ./controls { Order }
 import ./jobs/attempt { Attempt }
 import ./jobs/bests { Finish }
+import ./rules/sets { SetId }
 import ./rules/settings { Settings }
 import ./world { World }
 
@@ -24,6 +25,9 @@ pub fn Visit.new() -> Visit { Visit { shop: World.new() } }
 pub fn Visit.world(self) -> read World {
   if @attempt is some(attempt) { attempt.world } else { @shop }
 }
+
+// The sets that the job in hand is still waiting for.
+pub fn Visit.marked(self) -> List<SetId> { @attempt?.unmended() else [] }
 
 pub fn Visit.obey(edit self, order: Order) {
   // Nothing done before an attempt has any part in it.

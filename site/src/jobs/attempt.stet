@@ -37,7 +37,9 @@ pub fn Attempt.obey(edit self, order: Order) {
 // Returns a finish in the one tick in which the job is done.
 pub fn Attempt.tick(edit self) -> ignorable Finish? {
   claim (result is not none) == (@standing.is_done and not old @standing.is_done)
-  claim if result is some(finish) { finish.job == @standing.job and finish.blows == @standing.blows }
+  claim if result is some(finish) {
+    finish.job == @standing.job and finish.blows == @standing.blows
+  }
 
   // Until the job is done, the count goes up just when the wall is struck.
   claim if not old @standing.is_done {

@@ -47,7 +47,9 @@ pub view Book(on.choose: Job, on.close) {
         }
       }
     </data_table.Table>
-    if record.is_unsaved { <small>"This browser can't keep your bests for another visit."</small> }
+    if record.is_unsaved {
+      <small>"This browser can't keep your bests for another visit."</small>
+    }
   </dialog.Dialog>
 }
 

@@ -1,6 +1,7 @@
 // A set on its shelf: how it jumps, and the light that it gives.
 import shading { Rgb, Rgba, Vec2, black, vec2 }
-import ../art/shapes { Pose, Shape, box, disc }
+import ../art/lettering { lettering }
+import ../art/shapes { Pose, Shape, box, disc, outlined }
 import ../pictures { tile_of }
 import ../programs/program { Program }
 import ../rules/jolt { spot_under }
@@ -10,7 +11,7 @@ import ../rules/settings { Settings }
 import ../rules/shock { Shock }
 import ../rules/tally { Tally }
 import ./bounce { Bounce, shudder_at }
-import ./cabinets { Cabinet }
+import ./cabinets { Cabinet, Glass }
 import ./shelves { Shelves }
 import ./tube { Tube }
 
@@ -107,6 +108,18 @@ pub fn Television.shapes(self, tally: Tally) -> List<Shape> {
   ]
   @pose.place(@cabinet.parts + lamp)
 }
+
+// What marks it as wanted for a job: a line around its screen, and a label on the shelf's edge.
+pub fn Television.mark(self) -> List<Shape> {
+  Glass { center, width, corner } = @cabinet.glass
+  border = box(center.x, center.y, width + 16, width * 0.75 + 16, yellow).rounded(corner + 8)
+  @pose.place(outlined([border.ring(6)], 5) + label)
+}
+
+const yellow: u32 = 0xffd820
+
+const label: List<Shape> =
+  outlined([box(0, 13, 100, 30, yellow).rounded(5)]) + lettering("MEND", 0, 13, 16, 4, 0x7c1c1c)
 
 pub fn Television.tube(self) -> Tube {
   glass = @cabinet.glass
