@@ -129,3 +129,21 @@ test "the picture marks the wanted sets until they're whole, and one that a thum
   wait(200ms)
   expect tab.texts(css(".job")) == ["At the moon shot: 48 grains to go."]
 }
+
+// Whether each of the three stars at his feet is gold, and then whether he has his medal on.
+fn prizes(tab: BrowserTab) -> List<Bool> {
+  look(tab)
+  [(376, 546), (460, 532), (544, 546), (460, 402)].map(((x, y)) => is_amber(color(tab, x, y)))
+}
+
+test "a finished job shows its stars in the picture, and he wears a medal, for a while" {
+  set_time_limit(240s)
+  tab = open_shop()
+  open_job(tab, news)
+  strike(tab, "1", times: 11)
+  expect prizes(tab) == [false, false, false, false]
+  strike(tab, "1")
+  expect prizes(tab) == [true, true, false, true]
+  wait(8s)
+  expect prizes(tab) == [false, false, false, false]
+}

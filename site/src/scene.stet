@@ -28,10 +28,12 @@ pub fn draw(world: World, marked: [SetId], canvas: HTMLCanvasElement, view: Came
       (pixel, tube) => tube.color_at(pixel, tiles, time, pixel_size),
     )
     marks = marked.flat_map(set => world.televisions[set].mark())
-    paint(edit pass, marks + figure(world.repairman, time), pixel_size)
+    rays = world.flourish?.behind(world.repairman.feet) else []
+    paint(edit pass, marks + rays + figure(world.repairman, time), pixel_size)
     spray.draw(edit pass, specks)
     bursts = world.bursts.flat_map(burst => burst.shapes())
-    paint(edit pass, bursts + signals.aim(world.repairman, world.televisions), pixel_size)
+    prizes = world.flourish?.in_front(world.repairman.feet) else []
+    paint(edit pass, bursts + prizes + signals.aim(world.repairman, world.televisions), pixel_size)
   })
 }
 

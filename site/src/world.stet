@@ -2,8 +2,9 @@
 import shading { Vec2, vec2 }
 import ./controls { Order, nudge_from, step_from, target_at }
 import ./engine
-import ./jobs/job { Job, Start, news }
+import ./jobs/job { Job, Stars, Start, news }
 import ./programs/listings
+import ./repairman/flourish { Flourish, flourish_ticks }
 import ./repairman/repairman { Repairman, Target }
 import ./repairman/rounds { Rounds }
 import ./repairman/signals { Burst, burst_ticks }
@@ -29,6 +30,7 @@ pub type World {
   pub readonly things: List<Thing> = clutter(),
   pub readonly repairman: Repairman = Repairman.new(),
   pub readonly bursts: List<Burst> = [],
+  pub readonly flourish: Flourish? = none,
   pub readonly happenings: List<Happening> = [],
   pub readonly works_alone: Bool = true,
   pub readonly rounds: Rounds = Rounds.new(),
@@ -151,6 +153,8 @@ pub fn World.tick(edit self, settings: Settings) -> ignorable Blow? {
   if landing is some(blow) { @land(blow, settings) }
   for edit burst in @bursts { burst.age += 1 }
   @bursts.retain(burst => burst.age < burst_ticks)
+  if edit @flourish is some(show) { show.age += 1 }
+  if @flourish?.age == flourish_ticks { @flourish = none }
   shocks = engine.shocks(@wall)
   @shelves.tick(shocks, settings.springiness)
   for edit television in @televisions { television.tick(shocks, @shelves, settings) }
@@ -159,6 +163,11 @@ pub fn World.tick(edit self, settings: Settings) -> ignorable Blow? {
   before = replace(edit @tallies, engine.tallies(@wall))
   @take_stock(before)
   landing
+}
+
+pub fn World.celebrate(edit self, stars: Stars) {
+  @flourish = Flourish { stars }
+  @repairman.exult()
 }
 
 fn World.take_stock(edit self, before: [Tally]) {

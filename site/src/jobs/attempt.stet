@@ -61,7 +61,9 @@ pub fn Attempt.tick(edit self) -> ignorable Finish? {
   @standing.is_done = @unmended().is_empty()
     and @world.repairman.blows.is_empty()
     and engine.shocks(@world.wall).is_empty()
-  if @standing.is_done { Finish { job: @standing.job, blows: @standing.blows } } else { none }
+  if not @standing.is_done { return none }
+  @world.celebrate(@standing.job.stars_for(@standing.blows))
+  Finish { job: @standing.job, blows: @standing.blows }
 }
 
 spec fn is_finished(job: Job, world: World) -> Bool {

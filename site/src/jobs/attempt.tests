@@ -146,3 +146,22 @@ test "patient tapping finishes every job, even after a wallop" {
   attempt.tap_in_rounds()
   expect attempt.standing.is_done
 }
+
+test "a job is finished just once, and only that gets his proudest look" {
+  var attempt = Attempt.new(:both_ends), finishes = List<Finish>()
+  attempt.strike(cartoon, "2", times: 7)
+  for _ in 0..30 { attempt.tick() }
+  expect attempt.world.repairman.pride > 0.9 and attempt.world.repairman.triumph == 0
+  attempt.strike(cooking_show, "2", times: 6)
+  expect attempt.world.flourish is none
+  for _ in 0..2 {
+    attempt.press("2")
+    for _ in 0..180 {
+      if attempt.tick() is some(finish) { finishes.push(finish) }
+    }
+
+    expect attempt.world.repairman.triumph > 0.9
+  }
+
+  expect finishes == [Finish { job: :both_ends, blows: 14 }]
+}

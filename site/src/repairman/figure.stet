@@ -19,12 +19,13 @@ pub fn figure(man: Repairman, time: F32) -> List<Shape> {
   body = Pose {
     at: stance.point(vec2(0, -100 + sin(time * 2) * 1.2)),
     angle: man.lean * facing,
+    scale: 1 + man.triumph * 0.08,
     facing,
   }
 
   head = Pose {
     at: body.point(vec2(4, -146)),
-    angle: (man.lean * 0.5 - man.pride * 0.2) * facing,
+    angle: (man.lean * 0.5 - man.pride * 0.2 - man.triumph * 0.16) * facing,
     facing,
   }
 
@@ -32,7 +33,7 @@ pub fn figure(man: Repairman, time: F32) -> List<Shape> {
   spare_hand = stance.point(vec2(-33, -112).mix(vec2(-36, -122), man.pride))
   ladder(man.feet.x)
     + stance.place(legs)
-    + body.place(torso)
+    + body.place(torso + medal(man.triumph))
     + arm(body.point(vec2(-28, -94)), spare_hand, facing, 22)
     + head.place(skull + expression(man, time))
     + arm(
@@ -95,6 +96,14 @@ const torso: List<Shape> = outlined([
     disc(4, -103, 7, 0xa01820),
   ]
 
+// He wears it only when a job is done.
+fn medal(triumph: F32) -> List<Shape> {
+  if triumph < 0.01 { return [] }
+  ribbon = [line(-8, -26, 0, -6, 7, 0xd82830), line(8, -26, 0, -6, 7, 0xd82830)]
+  coin = [disc(0, 0, 30, 0xffc828), disc(0, 0, 20, 0xe09810).ring(2)]
+  Pose { at: vec2(4, -62), scale: triumph }.place(outlined(ribbon[..] + coin, 1.5))
+}
+
 const skull: List<Shape> = outlined([
   oval(-27, -9, 20, 28, whiskers),
   oval(27, -10, 14, 22, whiskers),
@@ -106,12 +115,13 @@ const skull: List<Shape> = outlined([
     line(-42, 2, -23, -12, 4, 0xf8b820),
   ]
 
-// When he's proud he shuts his eyes, and a smile lifts the ends of his mustache.
+// When he's proud he shuts his eyes, and a smile lifts the ends of his mustache. At his
+// proudest he grins.
 fn expression(man: Repairman, time: F32) -> List<Shape> {
   alarm = smoothstep(0, 0.3, man.wince)
-  brow_y = -17 - alarm * 6 - man.pride * 4 + man.effort * 3
+  brow_y = -17 - alarm * 6 - man.pride * 4 - man.triumph * 4 + man.effort * 3
   frown = man.effort * 0.55 - max(alarm, man.pride) * 0.3
-  droop = 0.3 - man.pride * 0.5
+  droop = 0.3 - man.pride * 0.5 - man.triumph * 0.25
   is_shut = man.pride > 0.5 or fract(time * 0.27) > 0.965
   features = [
     oval(-6, brow_y, 19, 7, whiskers).turned(frown),
@@ -119,6 +129,8 @@ fn expression(man: Repairman, time: F32) -> List<Shape> {
     disc(-15, 10, 12, flush).blurred(4).faded(0.5 + max(man.effort, man.pride) * 0.5),
     oval(9, 25, 11, 3 + alarm * 11, lips).faded(1 - man.pride),
     bowl(9, 20, 22, 16, lips).ring(2.6).faded(man.pride),
+    bowl(9, 19, 32, 32, lips).faded(man.triumph),
+    bowl(9, 19, 26, 18, 0xffffff).faded(man.triumph),
   ]
   mustache = [
     oval(-2, 16 + droop * 7, 25, 11, whiskers).turned(-droop),

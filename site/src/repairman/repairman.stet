@@ -20,7 +20,7 @@ pub fn Target.place(self, televisions: [Television]) -> Vec2 { televisions[@set]
 type Arm = free | swinging(ticks_left: Int) | recoiling(on: Target, ticks_left: Int)
 
 // `blows` are those that he's been asked for and hasn't yet landed. He stands on `side` of a set.
-// `effort`, `wince` and `pride` run from 0 to 1.
+// `effort`, `wince`, `pride` and `triumph` run from 0 to 1.
 pub type Repairman {
   pub readonly target: Target = Target { set: 5, offset: -70 },
   pub readonly side: Side = :left,
@@ -30,8 +30,10 @@ pub type Repairman {
   pub readonly effort: F32 = 0,
   pub readonly wince: F32 = 0,
   pub readonly pride: F32 = 0,
+  pub readonly triumph: F32 = 0,
   pub readonly blows: List<Blow> = [],
   admiring_ticks: Int = 0,
+  exulting_ticks: Int = 0,
   wound_ticks: Int? = none,
   arm: Arm = :free,
 }
@@ -116,6 +118,9 @@ pub fn Repairman.down_tools(edit self) {
 // He takes a moment to enjoy his work, unless he's given more.
 pub fn Repairman.admire(edit self) { @admiring_ticks = 150 }
 
+// A finished job gets his proudest look, for longer, and even if he was wincing.
+pub fn Repairman.exult(edit self) { (@exulting_ticks, @wince) = (420, 0) }
+
 pub fn Repairman.is_admiring(self) -> Bool { @admiring_ticks > 0 }
 
 pub fn Repairman.is_busy(self) -> Bool {
@@ -142,7 +147,9 @@ fn Repairman.change_mood(edit self) {
   @effort = mix(@effort, F32(@force() else 0) / most_force, 0.25)
   @wince = max(@wince - 0.008, 0)
   @admiring_ticks = max(@admiring_ticks - 1, 0)
-  is_proud = @admiring_ticks > 0 and @wince == 0 and not @is_busy()
+  @exulting_ticks = max(@exulting_ticks - 1, 0)
+  is_proud = max(@admiring_ticks, @exulting_ticks) > 0 and @wince == 0 and not @is_busy()
+  @triumph = mix(@triumph, if is_proud and @exulting_ticks > 0 { 1 } else { 0 }, 0.12)
   @pride = mix(@pride, if is_proud { 1 } else { 0 }, 0.12)
 }
 
