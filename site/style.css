@@ -50,10 +50,12 @@ canvas {
 .docket.in-job {
   grid-area: docket;
   place-self: stretch;
-  display: flex;
-  flex-wrap: wrap;
+  display: grid;
+  grid-template: "title blows moves" "goal goal moves" / 1fr auto auto;
   align-items: baseline;
-  gap: 0.1rem 1.25rem;
+  gap: 0 1.25rem;
+  padding-block: 0.2rem 0.3rem;
+  line-height: 1.25;
   color: var(--ink);
   background: linear-gradient(var(--cream), #e6d0a0);
   border-bottom: 2px solid #8a5a30;
@@ -65,27 +67,30 @@ canvas {
   color: var(--binding);
 }
 
+.docket > h2 {
+  grid-area: title;
+}
+
 .docket p {
   margin: 0;
 }
 
 .goal {
-  flex: 1 1 auto;
+  grid-area: goal;
   font-size: 0.85rem;
 }
 
-/* It has room for a long count, so that the picture stays put as that grows. */
 .blows {
-  min-width: 10.5rem;
-  text-align: right;
+  grid-area: blows;
+  white-space: nowrap;
   font-variant-numeric: tabular-nums;
 }
 
 .moves {
+  grid-area: moves;
   display: flex;
   align-self: center;
   gap: 0.4rem;
-  margin-left: auto;
 }
 
 .moves button, .book header button {
@@ -100,7 +105,7 @@ canvas {
 
 .verdict {
   grid-area: picture;
-  place-self: start center;
+  place-self: end center;
   z-index: 1;
 }
 
@@ -108,8 +113,8 @@ canvas {
   display: flex;
   align-items: center;
   gap: 0.75rem;
-  margin-top: 0.3rem;
-  padding: 0.3rem 0.7rem;
+  margin-bottom: 0.15rem;
+  padding: 0.15rem 0.7rem;
   white-space: nowrap;
   color: var(--cream);
   background: #1e120b;
@@ -165,11 +170,14 @@ canvas {
 
 .book th, .book td {
   padding-inline: 0.4rem;
+  white-space: normal;
 }
 
 .book .row-link {
   font: bold 1rem Georgia, serif;
   color: var(--ink);
+  text-align: left;
+  white-space: normal;
 }
 
 .book small {
@@ -178,6 +186,7 @@ canvas {
 
 .counter {
   grid-area: counter;
+  position: relative;
   display: flex;
   flex-wrap: wrap;
   align-items: center;
@@ -251,6 +260,40 @@ canvas {
   white-space: nowrap;
 }
 
+.counter:has(.map) {
+  min-height: 5.75rem;
+  padding-right: 10rem;
+}
+
+/* It lies at the end of the counter. Each button is a little screen. */
+.map {
+  position: absolute;
+  right: 0.6rem;
+  display: grid;
+  grid-template: repeat(3, 1.75rem) / repeat(4, 2.1rem);
+  background: #1e120b;
+  border: 1px solid #8a5a30;
+  border-radius: 6px;
+}
+
+.map button {
+  min-width: 0;
+  min-height: 0;
+  padding: 0;
+  background: #587470 padding-box;
+  border: 3px solid transparent;
+  border-radius: 8px;
+}
+
+.map .marked {
+  background-color: #ffd820;
+}
+
+.map [aria-current=true] {
+  outline: 2px solid #fff;
+  outline-offset: -2px;
+}
+
 /* In a narrower window, the hint has a row of its own. */
 @media (max-width: 1880px) {
   .counter {
@@ -278,11 +321,73 @@ canvas {
   }
 }
 
+@media (max-width: 960px) {
+  .counter:has(.map) .job {
+    height: 2lh;
+    white-space: normal;
+  }
+}
+
+/* On a phone, all is packed close to spare the picture. */
+@media (max-width: 520px) {
+  .counter, .counter:has(.map) {
+    display: grid;
+    grid-template-columns: minmax(0, 1fr) auto;
+    gap: 0.15rem 0;
+    padding: 0.3rem 0.6rem;
+  }
+
+  .map {
+    position: static;
+    grid-area: 1 / 2 / span 2;
+    margin-left: 0.5rem;
+  }
+
+  .score {
+    width: auto;
+    line-height: 1.2;
+  }
+
+  .score small, .sliders label, .hint {
+    font-size: 0.72rem;
+    line-height: 1.25;
+  }
+
+  .sliders {
+    gap: 0.5rem;
+  }
+
+  .switches, .hint {
+    grid-column: 1 / -1;
+  }
+}
+
+@media (max-width: 700px) {
+  .docket.in-job {
+    grid-template: "title blows" "goal goal" "moves moves" / 1fr auto;
+    column-gap: 0.5rem;
+    padding-inline: 0.6rem;
+  }
+
+  .docket > h2 {
+    font-size: 1rem;
+  }
+
+  .in-job .moves button {
+    flex: auto;
+    margin-top: 0.15rem;
+  }
+}
+
 /* A phone on its side has no height to spare. */
 @media (max-height: 450px) {
   .counter {
     gap: 0 1rem;
     padding-block: 0.2rem;
+  }
+
+  .score {
+    width: 13rem;
   }
 
   .score small, .job, .hint span {

@@ -14,7 +14,9 @@ import ./page/keys
 import ./page/record
 import ./page/sound
 import ./page/ticket { ticket_in }
+import ./page/wall_map { WallMap }
 import ./pointers { Gesture, Pointers }
+import ./rules/sets { SetId }
 import ./rules/tally { Score, score_of }
 import ./scene
 import ./visit { Visit }
@@ -28,6 +30,8 @@ var shown: Camera2d = Camera.new().view(1)
 var score = Score {}
 var ticket_text = ""
 var standing: Standing? = none
+var aimed_at: SetId = 5
+var marked: List<SetId> = []
 var orders: List<Order> = []
 var listener = shortcuts.Listener()
 var pointers = Pointers.new()
@@ -96,7 +100,7 @@ task play {
     report(visit)
     graphics.resize_to_display(canvas)
     @shown = lens.view(F32(canvas.width) / F32(max(canvas.height, 1)))
-    scene.draw(visit.world(), visit.marked(), canvas, @shown)
+    scene.draw(visit.world(), @marked, canvas, @shown)
   }
 }
 
@@ -104,6 +108,8 @@ fn report(visit: Visit) {
   @score = score_of(visit.world().tallies)
   @ticket_text = ticket_in(visit.world())
   @standing = visit.attempt?.standing
+  @aimed_at = visit.world().repairman.target.set
+  @marked = visit.marked()
 }
 
 view Page() {
@@ -126,7 +132,9 @@ view Page() {
       ticket={@ticket_text}
       locked={@standing?.job.settings()}
       on.order={give(value)}
-    />
+    >
+      <WallMap at={@aimed_at} marked={@marked} on.order={give(value)}/>
+    </Counter>
     if @has_gpu == false { <p class="no-gpu">"This page needs WebGPU."</p> }
   </main>
 }

@@ -2,7 +2,7 @@
 import shading { Vec2, vec2 }
 import ./jobs/job { Job }
 import ./repairman/repairman { Target }
-import ./rules/sets { Side }
+import ./rules/sets { SetId, Side }
 import ./rules/shock { Force, widest_offset }
 import ./shop/shelves { resting_top }
 
@@ -13,6 +13,7 @@ pub type Order =
   | let_fly
   | relax
   | step(across: Int, down: Int)
+  | go_to(SetId)
   | nudge(Side)
   | strike(Force)
   | work_alone(Bool)
@@ -29,7 +30,7 @@ pub fn while_paused(order: Order) -> Order? {
   match order {
     :let_fly | :relax => :relax
     :point(_) | :wind_up | :work_alone(_) | :open_job(_) | :back_to_shop => order
-    :step(_, _) | :nudge(_) | :strike(_) => none
+    :step(_, _) | :go_to(_) | :nudge(_) | :strike(_) => none
   }
 }
 

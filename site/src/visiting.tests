@@ -4,8 +4,19 @@ import test_tabs { BrowserTab, TestColor, css, open_blank_tab, wait }
 // The GPU is slow in a test, so the tab draws nothing except when a test calls `look`.
 pub fn open_shop(works_alone: Bool = false, width: Int = 870) -> BrowserTab {
   tab = open_blank_tab()
-  tab.add_gpu()
   tab.resize(width, 618)
+  enter(tab, works_alone)
+}
+
+pub fn open_on_phone(width: Int = 390, height: Int = 780) -> BrowserTab {
+  tab = open_blank_tab()
+  tab.add_touch_screen()
+  tab.resize(width, height)
+  enter(tab, true)
+}
+
+fn enter(tab: BrowserTab, works_alone: Bool) -> BrowserTab {
+  tab.add_gpu()
   tab.set_frame_rate(10)
   tab.visit("/")
   tab.set_gpu_drawing(false)

@@ -83,7 +83,9 @@ pub fn World.focus(self) -> Vec2 {
 
 pub fn World.obey(edit self, order: Order) {
   claim identical(@wall, old @wall)
-  claim @watched == if order is :step(_, _) { @repairman.target.set } else { old @watched }
+  claim @watched
+    == if order is :step(_, _) | :go_to(_) { @repairman.target.set } else { old @watched }
+  claim if order is :go_to(set) { @watched == set }
 
   // The wall is a person's for good, from the first blow that he takes from them. A wind-up that
   // he began himself isn't theirs to let fly.
@@ -107,6 +109,10 @@ pub fn World.obey(edit self, order: Order) {
     :step(across, down) => {
       @repairman.aim_at(step_from(@repairman.target, across, down))
       @watched = @repairman.target.set
+    }
+    :go_to(set) => {
+      @repairman.aim_at(Target { set })
+      @watched = set
     }
     :nudge(side) => @repairman.aim_at(nudge_from(@repairman.target, side))
     :strike(force) => @repairman.strike(force)

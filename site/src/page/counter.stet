@@ -12,7 +12,8 @@ pub var sliders = Settings {}
 // On a phone, the grains of all twelve sets would be too small to see.
 pub var is_close_up = window.inner_width < 700 or window.inner_height < 450
 
-pub view Counter(score: Score, ticket: Str, locked: Settings?, on.order: Order) {
+// The children show only in the close-up.
+pub view Counter(score: Score, ticket: Str, locked: Settings?, children: view(), on.order: Order) {
   var works_alone = true
   var has_sound = false
 
@@ -48,6 +49,7 @@ pub view Counter(score: Score, ticket: Str, locked: Settings?, on.order: Order) 
       <Switch label="Close-up" is_on={edit @is_close_up}/>
       <Switch label="Sound" is_on={edit @has_sound} on.change={sound.switch(checked)}/>
     </div>
+    if @is_close_up { children() }
   </footer>
 }
 

@@ -35,7 +35,7 @@ pub view Docket(standing: Standing?, on.order: Order) {
   }
 }
 
-// It stands over the shop's sign, and leaves the sets free to be struck.
+// It lies on the shop's floor, and leaves the sets free to be struck.
 pub view Verdict(standing: Standing?, on.order: Order) {
   <div class="verdict" role="status">
     if standing is some(now) and now.is_done {

@@ -93,7 +93,7 @@ test "he admires a wall that a person has mended, and taps it back when they wal
 // The orders that land no blow, each of which leaves the wall his.
 fn idle_orders() -> List<Order> {
   paused = [Order.strike(100), :wind_up, :let_fly].filter_map(while_paused)
-  [point_at(2), :step(0, 1), :nudge(:left), :let_fly, :wind_up, :relax, :let_fly]
+  [point_at(2), :step(0, 1), :go_to(6), :nudge(:left), :let_fly, :wind_up, :relax, :let_fly]
     + [Order.work_alone(false), :work_alone(true)]
     + paused
 }
