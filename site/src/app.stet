@@ -109,7 +109,10 @@ fn report(visit: Visit) {
   @ticket_text = ticket_in(visit.world())
   @standing = visit.attempt?.standing
   @aimed_at = visit.world().repairman.target.set
-  @marked = visit.marked()
+
+  // Writing an equal list would still have the counter drawn again.
+  wanted = visit.marked()
+  if wanted != @marked { @marked = wanted }
 }
 
 view Page() {
