@@ -66,7 +66,7 @@ pub fn Attempt.tick(edit self) -> ignorable Finish? {
   Finish { job: @standing.job, blows: @standing.blows }
 }
 
-spec fn is_finished(job: Job, world: World) -> Bool {
+pub spec fn is_finished(job: Job, world: World) -> Bool {
   world.repairman.blows.is_empty() and world.wall.shocks.is_empty() and every set: SetId {
     if job.wants(set) {
       world.wall.grains.count(grain => grain.set == set and grain.is_held()) == 3072

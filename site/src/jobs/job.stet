@@ -37,6 +37,7 @@ pub fn Job.wants(self, set: Int) -> Bool {
 pub fn Job.unmended(self, tallies: [Tally]) -> List<SetId> {
   require tallies.size == sets.count
   claim every set, tally in tallies { result.has(set) == (@wants(set) and tally.held != 3072) }
+  claim result.is_empty() == every set, tally in tallies { tally.held == 3072 or not @wants(set) }
 
   var found = List<SetId>()
   for set, tally in tallies {

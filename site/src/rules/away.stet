@@ -29,6 +29,8 @@ pub fn away_from(wall: Wall, home: SetId) -> Away? {
   var counts = List.filled(sets.count, 0)
   for id in home * screen.cell_count..(home + 1) * screen.cell_count {
     invariant every host: SetId { counts[host] == lodgers(wall.grains[..id], home, host) }
+    invariant counts.sum()
+      == wall.grains[..id].count(other => other.home.set == home and other.set != home)
 
     grain = wall.grains[id]
     if grain.is_stray() { counts[grain.set] += 1 }
