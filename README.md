@@ -32,7 +32,7 @@ Leave him for ten seconds, or two as the shop opens, and he works alone. Moving 
 - **It's yours from the first blow that he takes from you,** for the rest of the visit. Pointing, the arrows, the sliders and the switches don't make it yours, and nor does a press that's called off, or a blow that's ignored.
 - **On your wall he only taps,** though a hard blow that he had already let fly lands before your first. He only starts on a tap while some grain lies in a heap, since those in the air may yet catch. So once all twelve are whole, he just admires them.
 
-The line under the picture says which set he's at. If some of that set's own grains are in other sets, it gives how many, and names the set that has most. A tie goes to the first, as a page is read, and a grain between sets counts where it's going.
+The line under the picture says which set he's at. If some of that set's own grains are in other sets, it gives how many, and names the set that has most. A tie goes to the first, as a page is read, and a grain between sets counts where it's going. A phone on its side has no room for that line.
 
 The close-up comes with a small map of the wall. Touch a set on it to go there without striking.
 
@@ -52,12 +52,12 @@ The job book has six jobs, and you can open any of them.
 | Closing time | As the shop opens | All twelve | 130 |
 
 - **A job always starts the same,** at rest, with him aimed at the middle of the news. The sliders are locked at their middles, except that Mind next door has Springiness 0. He never works alone in a job. If you flip that switch there, it counts once you're back in the shop.
-- **A set is marked** whenever it's wanted and isn't whole, even if you break it after the job is done.
+- **A set is marked,** in the picture and on the map, whenever it's wanted and isn't whole, even if you break it after the job is done.
 - **Each blow that lands counts one.** One that's ignored or called off counts nothing.
 - **The job is done** at the first moment when its pictures are all whole, no blow is waiting and no shock is running. A press that you're still holding isn't a waiting blow. The count then stops, though you can go on striking.
 - **You get three stars** at par or under, two within one and a half times par, and otherwise one.
 - **A best is the lowest count of a finished attempt,** in any tab. Matching it isn't a new best. If the browser can't save bests or read them back, the jobs still play.
-- **Opening a job, starting again or going back to the shop** drops any press that's held and any blows that are waiting, his own among them. An unfinished job records nothing. Just looking in the book stops nothing.
+- **Opening a job, starting again or going back to the shop** drops any press that's held and any blows that are waiting, his own among them. A key that's held stops repeating. An unfinished job records nothing. Just looking in the book stops nothing.
 - **The shop stands still during a job,** and comes back as you left it. A blow of yours that he took there has made the wall yours, even if it was then dropped. He waits his usual ten seconds before he works alone again.
 
 ## The rules
@@ -76,15 +76,27 @@ The rules are in site/src/rules, and keep their state in whole numbers. They tak
 - **Each dune is as deep as the grains that lie in it.**
 - **The tallies are right.** Each set's counts of held, heaped, moving and stray grains are never out of date. Those that are home, loose and astray add up to 36,864.
 - **A press of up to 12 ticks, or a fifth of a second, is a tap,** and none of up to a second is a wallop.
-- **The repairman lands only blows that he's asked for,** by you or by his own rounds, each at most once, in order, and as it was aimed. He ignores one just when three are waiting, and forgets no other. The wall gets each blow that he lands, and no others.
+- **The repairman lands only blows that he's asked for,** by you or by his own rounds, each at most once, in order, and as it was aimed. He ignores one just when three are waiting, and forgets no other, except that opening or leaving a job drops them all, and any wind-up. The wall gets each blow that he lands, and no others.
 - **Once your first blow has landed, every blow that he lands unasked is a tap.** The wall becomes yours just when he takes a blow from you, and stays yours. From then on he adds only taps of his own to the blows that are waiting, which land in order.
-- **The close-up turns to each set that you step to,** and never turns away from the one that he's aimed at. That the camera follows is only tested.
+- **The close-up turns to each set that you step to, or choose on the map,** and never turns away from the one that he's aimed at. That the camera follows is only tested.
+- **The count of a set's grains that are in other sets is right,** and no set has more of them than the one that's named, nor does an earlier one have as many.
+
+The rules about grains hold on every wall, a job's as much as the shop's. These are proved of the jobs:
+
+- **A job's count is exactly the blows of yours that landed.** It starts at 0, and goes up just when the wall is struck. He adds no blow of his own there. Once the job is done, the count never changes.
+- **A job is done at the first tick** after which each wanted set holds all its grains, no blow is waiting and no shock is running. It reports a finish just then, with its count. Which sets each job wants is only tested.
+- **A job's wall always runs with its locked sliders.**
+- **Nothing done in a job changes the shop's wall,** or whose it is. No blow or press is left waiting there.
+- **Nothing done before an attempt changes how it starts.** Opening a job gives the same wall and repairman each time.
+- **Patient tapping finishes every job.** It leaves every grain held, and such a wall meets any job once no blow or shock is left. Those are two proofs, and a test puts them together for each job.
+- **A best is the lowest count among the finishes that are kept,** so adding more, in any order, never makes it worse. A finish is a new best just when it's lower than all of its job's. Saving them is only tested.
+- **The stars are right for every count,** given the par.
 
 ### Where the proofs stop
 
 - They begin at the repairman. Which order a key, a press or a switch gives him is only tested.
 - His ride isn't proved, so it's only tested that a waiting blow does land, and how soon.
-- They end at the grains and their tallies. Nothing about the picture or the page's text is proved.
+- They end at the grains, their tallies and a job's count. Nothing about the picture or the page's text is proved.
 - They say that a farther jolt is weaker, and not how many grains it frees, which is partly luck, or how high they leap. The struck set's grains leap higher than a neighbor's do for the same jolt.
 - Catching leaves out a grain that's just been shaken free and is still rising, one that's hopping between sets, and one that rolls down a dune as it lands. Those never catch.
 - They take the sets' places along the shelves, and the grains' first colors, as given.
@@ -101,6 +113,9 @@ The rules are in site/src/rules, and keep their state in whole numbers. They tak
 - That on his own wall he thumps, and gives it one more for luck. On yours, that his taps bring all twelve back within ten minutes, and that he then stops.
 - The controls, in input.tests. The keys 1, 2 and 3 land a tap, a thump and a wallop, and a click or a touch lands a tap. The pointer and the arrows choose the right set, and the keys can aim to within half a fist of anywhere that a pointer can. A right click lands nothing, and nor does a press that the browser cancels, or one that ends while the GPU is away. pointers.tests has two pointers press, move and let go in any order.
 - That every grain is sent to the GPU once, in its color, for the screen that it's in or the air between two. pictures.tests then looks at over twenty points of each of the twelve screens, as the shop opens.
+- Each job's title, par, wanted sets and starting wall, that Away match's wall does settle, and that every par can be met by keyboard. Those are in jobs/attempt.tests and playing.tests.
+- That a best outlasts a reload, that two tabs which finish together keep the better count, and that a job plays when storage is full or garbled. Each new best is saved under a key of its own, and none is removed, so no tab can write over a better one. finishing.tests also looks in the picture for the marks, the stars and his medal.
+- That the book works by mouse, keyboard and touch, and that a job leaves the picture two thirds of a phone of 390 by 780.
 - The rest of what the page shows. app.tests reads its text, and looks in the picture for a rising newsreader, flying scraps, cabinets, shelves, shocks, the repairman, his gauge and the cat.
 
 The tests only check that the sound runs without an error. The page has only been run on Chromium's software GPU.
@@ -116,6 +131,8 @@ These are the milliseconds that an average frame takes on the built page, in Chr
 | Wallops | 5.4 | 8.5 |
 | Wallops at full Springiness | 5.4 | 8.5 |
 
+The table is from before the job book. Side by side on another machine, where a frame took about 8 ms, the book added about 3%. Opening a job there took about 0.2 seconds, or 0.4 for Away match, whose wall has to settle first.
+
 `stet test --scripts` runs site/test/wallop_cost.mjs. That counts the work of a tick under wallops, and of packing its grains for the GPU, and fails if either grows by a quarter, or if the page loses its Wasm. It doesn't count the rest of the drawing.
 
 ## The code
@@ -125,11 +142,13 @@ These are the milliseconds that an average frame takes on the built page, in Chr
 | rules/ | Grains, dunes and shocks. Start with wall.stet, and then grain.stet |
 | engine.stet | The page's way to the wall, which it keeps in Wasm |
 | world.stet, scene.stet | One ticks everything, and the other draws it |
+| jobs/ | The six jobs, an attempt at one, and the bests |
+| visit.stet | The shop's world, and the attempt that's shown in its place |
 | art/ | The flat shapes and letters that everything is painted with. There are no images |
 | programs/ | The twelve pictures |
 | shop/, repairman/ | The furniture and the man |
 | app.stet, page/ | The page, its controls and its sound |
 
-The grains move on the CPU, as Wasm, and the GPU only draws. So if a browser takes its GPU away, the shop waits and loses nothing. Blows that are asked for meanwhile are ignored, but the sliders and switches still count.
+The grains move on the CPU, as Wasm, and the GPU only draws. So if a browser takes its GPU away, the shop waits and loses nothing. Blows that are asked for meanwhile are ignored, but the sliders and switches still count, and a job can be opened or left.
 
-The page uses Stet's look and its shortcuts widget, with the browser's own sliders and switches. It has no tables, dialogs or menus for the other parts to serve.
+The page uses Stet's look, icons and shortcuts widget, with the browser's own sliders and switches. The book is its dialog and data table, and the bests are its storage's records. A finished job isn't announced by a toast, since that would go by itself, and the offer of the next job has to stay until you leave.
