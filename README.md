@@ -38,6 +38,19 @@ The close-up comes with a small map of the wall. Touch a set on it to go there w
 
 Only the job book's bests are saved. A reload starts the shop afresh, and resets the sliders and switches.
 
+## Taking it back
+
+The button "Take it back", or the key Z, undoes a slip of the hand, in the shop or in a job.
+
+- **It puts the wall back as it was just before your latest blow landed.** Grains that were in mid-air, and earlier shocks, carry on from there. Any taps that he has made since go too.
+- **It goes back one blow only.** There's then nothing to take back until another of yours lands.
+- **While a blow of yours is waiting, it only calls off the waiting blows,** and leaves the wall alone. Use it again to take back the last one that landed.
+- **Either way, he drops everything:** a press that's held, and a blow of his own that hasn't landed. He waits his usual ten seconds before he works alone. A key that's held stops repeating, so holding Z counts once.
+- **With nothing to take back or call off,** the button is greyed and Z does nothing, even to a press that's held. Both are ignored while the GPU is away.
+- **Only the wall goes back.** The sliders, the switches and his aim stay as you have them, and a wall that has become yours stays yours.
+- **In a job, a blow that's taken back still counts,** since it landed. A job that's done stays done.
+- **Each wall has its own blow to take back.** An attempt starts with none, and the shop's is still there when you come back.
+
 ## Jobs
 
 The job book has six jobs, and you can open any of them.
@@ -53,7 +66,7 @@ The job book has six jobs, and you can open any of them.
 
 - **A job always starts the same,** at rest, with him aimed at the middle of the news. The sliders are locked at their middles, except that Mind next door has Springiness 0. He never works alone in a job. If you flip that switch there, it counts once you're back in the shop.
 - **A set is marked,** in the picture and on the map, whenever it's wanted and isn't whole, even if you break it after the job is done.
-- **Each blow that lands counts one.** One that's ignored or called off counts nothing.
+- **Each blow that lands counts one,** even if you take it back. One that's ignored or called off counts nothing.
 - **The job is done** at the first moment when its pictures are all whole, no blow is waiting and no shock is running. A press that you're still holding isn't a waiting blow. The count then stops, though you can go on striking.
 - **You get three stars** at par or under, two within one and a half times par, and otherwise one.
 - **A best is the lowest count of a finished attempt,** in any tab. Matching it isn't a new best. If the browser can't save bests or read them back, the jobs still play.
