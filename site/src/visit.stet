@@ -4,7 +4,7 @@ import ./jobs/attempt { Attempt }
 import ./jobs/bests { Finish }
 import ./rules/sets { SetId }
 import ./rules/settings { Settings }
-import ./world { World }
+import ./world { World, are_landed_or_waiting, are_still_waiting }
 
 pub type Visit { pub readonly shop: World, pub readonly attempt: Attempt? = none }
   // Nothing done in a job changes the shop's wall, or whose it is.
@@ -37,6 +37,11 @@ pub fn Visit.obey(edit self, order: Order) {
     else => @attempt?.standing == old @attempt?.standing
   }
 
+  // No other order makes him forget a blow.
+  claim if not order.is_leaving() {
+    are_still_waiting((old self).world().repairman.blows, @world().repairman.blows)
+  }
+
   // The switch for working alone is the shop's, wherever it's flipped.
   if edit @attempt is some(attempt) and order is not :work_alone(_) {
     attempt.obey(order)
@@ -57,6 +62,10 @@ pub fn Visit.tick(edit self, sliders: Settings) -> ignorable Finish? {
   }
 
   claim if old @attempt is not none { identical(@shop, old @shop) }
+
+  // In the shop or in a job, a blow only stops waiting when it lands.
+  claim last World.tick returned landed
+    and are_landed_or_waiting((old self).world().repairman.blows, landed, @world().repairman.blows)
 
   if edit @attempt is some(attempt) { return attempt.tick() }
   @shop.tick(sliders)

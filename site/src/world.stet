@@ -46,6 +46,8 @@ pub type World {
   claim every pub method except [obey] {
     before Repairman.strike(_, force) { old @rounds.is_his_wall or heft_of(force) == :tap }
   }
+  // Only an order or a tick can change the blows that are waiting, and each claims just how.
+  claim every pub method except [obey, tick] { @repairman.blows == old @repairman.blows }
 
 pub fn World.new() -> World {
   claim result.rounds.is_his_wall
@@ -96,7 +98,8 @@ pub fn World.obey(edit self, order: Order) {
   claim if order.is_leaving() {
     @repairman.blows.is_empty() and @repairman.force() is none
   } else {
-    is_taken or @repairman.blows == old @repairman.blows
+    are_still_waiting(old @repairman.blows, @repairman.blows)
+      and @repairman.blows.size == old @repairman.blows.size + Int(is_taken)
   }
 
   waiting_before = @repairman.blows.size
@@ -139,6 +142,9 @@ pub fn World.tick(edit self, settings: Settings) -> ignorable Blow? {
 
   claim Wall.strike.calls.size == Int(result is not none)
 
+  // Whether or not he works alone, he forgets no blow that's waiting.
+  claim are_landed_or_waiting(old @repairman.blows, result, @repairman.blows)
+
   // Unless he works alone, he adds no blow of his own to those that are waiting.
   claim @works_alone == old @works_alone
   claim if not @works_alone {
@@ -169,6 +175,16 @@ pub fn World.tick(edit self, settings: Settings) -> ignorable Blow? {
   before = replace(edit @tallies, engine.tallies(@wall))
   @take_stock(before)
   landing
+}
+
+// Whether the blows that were waiting still are, in the same order, and ahead of any new ones.
+pub spec fn are_still_waiting(before: [Blow], after: [Blow]) -> Bool {
+  after.size >= before.size and after[..before.size] == before
+}
+
+// The same, except that the first may have landed.
+pub spec fn are_landed_or_waiting(before: [Blow], landed: Blow?, after: [Blow]) -> Bool {
+  are_still_waiting(before, if landed is some(blow) { [blow] + after } else { after })
 }
 
 pub fn World.celebrate(edit self, stars: Stars) {

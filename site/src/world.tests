@@ -128,3 +128,16 @@ test "each grain has the color of its home, in the program that's on its own set
     expect grain.color == pictures[set][row * 64 + column]
   }
 }
+
+test "he lands all three blows that are waiting, while he's allowed to work alone" {
+  var world = World.new(), heard = List<Happening>()
+  world.run(140)
+  for force in [30, 40, 50] { world.obey(:strike(force)) }
+  world.obey(:work_alone(true))
+  for _ in 0..50 {
+    world.run(1)
+    heard.extend(world.happenings)
+  }
+
+  expect heard == [:blow(30), :blow(40), :blow(50)]
+}
