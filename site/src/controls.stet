@@ -16,6 +16,7 @@ pub type Order =
   | go_to(SetId)
   | nudge(Side)
   | strike(Force)
+  | take_back
   | work_alone(Bool)
   | open_job(Job)
   | back_to_shop
@@ -30,7 +31,7 @@ pub fn while_paused(order: Order) -> Order? {
   match order {
     :let_fly | :relax => :relax
     :point(_) | :wind_up | :work_alone(_) | :open_job(_) | :back_to_shop => order
-    :step(_, _) | :go_to(_) | :nudge(_) | :strike(_) => none
+    :step(_, _) | :go_to(_) | :nudge(_) | :strike(_) | :take_back => none
   }
 }
 

@@ -37,6 +37,11 @@ fn starts_held(home: Home) -> Bool {
   noise(at * 0.07) + noise(at * 0.9) * 0.2 > 0.66 + F32(max(30 - home.row, 0)) * 0.05
 }
 
+export fn duplicate(wall: Wall) -> Wall { wall.duplicate() }
+
+// This frees a wall at once. One that the page just drops has to wait for the garbage collector.
+export fn discard(take _wall: Wall) {}
+
 export fn strike(edit wall: Wall, blow: Blow, springiness: Percent) {
   wall.strike(blow, springiness)
 }

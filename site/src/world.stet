@@ -21,7 +21,16 @@ import ./shop/television { Television }
 
 pub type Happening = blow(Force) | mended(SetId)
 
-// `happenings` are those of the latest tick.
+// The wall, and the furniture that shakes with it, as they were just before a blow landed.
+pub data Snapshot {
+  wall: Wall,
+  shelves: Shelves,
+  televisions: List<Television>,
+  things: List<Thing>,
+}
+
+// `happenings` are those of the latest tick. The last `asked_count` of the blows that are waiting
+// are a person's. `snapshot` is from before their latest blow, unless they've taken that back.
 pub type World {
   pub readonly wall: Wall,
   pub readonly tallies: List<Tally>,
@@ -34,6 +43,8 @@ pub type World {
   pub readonly happenings: List<Happening> = [],
   pub readonly works_alone: Bool = true,
   pub readonly rounds: Rounds = Rounds.new(),
+  pub readonly asked_count: Int = 0,
+  pub readonly snapshot: Snapshot? = none,
   watched: SetId = 5,
   ticks: Int = 0,
 }
@@ -102,6 +113,7 @@ pub fn World.obey(edit self, order: Order) {
       and @repairman.blows.size == old @repairman.blows.size + Int(is_taken)
   }
 
+  if order is :take_back and not @can_take_back() { return }
   waiting_before = @repairman.blows.size
   @rounds.interrupt(edit @repairman)
   match order {
@@ -123,10 +135,39 @@ pub fn World.obey(edit self, order: Order) {
       @works_alone = is_allowed
       @rounds.resume()
     }
-    :open_job(_) | :back_to_shop => @repairman.down_tools()
+    :take_back => {
+      if @asked_count == 0 { @put_wall_back() }
+      @drop_blows()
+    }
+    :open_job(_) | :back_to_shop => @drop_blows()
   }
 
-  if @repairman.blows.size > waiting_before { @rounds.give_up_wall() }
+  if @repairman.blows.size > waiting_before {
+    @asked_count += 1
+    @rounds.give_up_wall()
+  }
+}
+
+// Whether a person has a blow to call off, or one to take back.
+pub fn World.can_take_back(self) -> Bool { @asked_count > 0 or @snapshot is not none }
+
+fn World.drop_blows(edit self) {
+  @repairman.down_tools()
+  @asked_count = 0
+}
+
+fn World.take_snapshot(edit self) {
+  if @snapshot.take() is some(stale) { engine.discard(stale.wall) }
+  wall = engine.duplicate(@wall)
+  @snapshot = Snapshot { wall, shelves: @shelves, televisions: @televisions, things: @things }
+}
+
+fn World.put_wall_back(edit self) {
+  Snapshot { wall, shelves, televisions, things } =
+    @snapshot.take() else panic("there's a blow to take back")
+  engine.discard(replace(edit @wall, wall))
+  (@shelves, @televisions, @things) = (shelves, televisions, things)
+  @tallies = engine.tallies(@wall)
 }
 
 // Returns the blow that lands in this tick, if one does.
@@ -162,6 +203,13 @@ pub fn World.tick(edit self, settings: Settings) -> ignorable Blow? {
   @happenings.clear()
   if @works_alone { @rounds.tick(edit @repairman, @tallies) }
   landing = @repairman.tick(@televisions)
+
+  // If fewer blows are waiting than a person has asked for, the one that's landing is theirs.
+  if @repairman.blows.size < @asked_count {
+    @asked_count -= 1
+    @take_snapshot()
+  }
+
   if landing is some(blow) { @land(blow, settings) }
   for edit burst in @bursts { burst.age += 1 }
   @bursts.retain(burst => burst.age < burst_ticks)

@@ -65,6 +65,13 @@ fn first_landing(home: Home) -> Column {
   screen.rebound(x + dice.between(-3 * screen.cell, 3 * screen.cell), 0).column()
 }
 
+// The copy goes on just as this wall would, even in the luck of its next blow.
+pub fn Wall.duplicate(self) -> Wall {
+  claim identical(result, self)
+
+  Wall { grains: @grains, dunes: @dunes, shocks: @shocks, blow_count: @blow_count }
+}
+
 pub fn Wall.strike(edit self, blow: Blow, springiness: Percent) {
   claim @grains == old @grains
   claim @shocks.size == old @shocks.size + 1 and @shocks[@shocks.size - 1].blow == blow
