@@ -39,7 +39,7 @@ canvas {
   color: var(--cream);
 }
 
-/* In the shop its one button hangs in a corner of the picture. In a job it's a strip of paper. */
+/* In the shop its two buttons hang in a corner of the picture. In a job it's a strip of paper. */
 .docket {
   grid-area: picture;
   place-self: start end;
@@ -101,6 +101,13 @@ canvas {
 
 .moves button:hover, .book header button:hover {
   background: #9c2824;
+}
+
+.moves button:disabled {
+  color: #b8b4ac;
+  background: #4c4a48;
+  border-color: #787470;
+  opacity: 1;
 }
 
 .verdict {
@@ -359,6 +366,22 @@ canvas {
 
   .switches, .hint {
     grid-column: 1 / -1;
+  }
+}
+
+/* A job's four buttons keep to one row, to spare the picture. */
+@media (max-width: 860px) {
+  .in-job .moves {
+    gap: 0.25rem;
+  }
+
+  .in-job .moves button {
+    padding-inline: 0.3rem;
+    font-size: min(0.8rem, 3.3vw);
+  }
+
+  .in-job .moves svg {
+    display: none;
   }
 }
 

@@ -30,6 +30,7 @@ var shown: Camera2d = Camera.new().view(1)
 var score = Score {}
 var ticket_text = ""
 var standing: Standing? = none
+var can_take_back = false
 var aimed_at: SetId = 5
 var marked: List<SetId> = []
 var orders: List<Order> = []
@@ -46,10 +47,11 @@ fn hear(event: PointerEvent, gesture: Gesture) { @orders += @pointers.hear(event
 
 fn give(order: Order) {
   @orders.push(order)
-  if order.is_leaving() { @is_key_dropped = true }
+  if order.is_leaving() or order is :take_back { @is_key_dropped = true }
 }
 
-// A key that's held repeats, but not on a wall other than the one where it went down.
+// A key that's held repeats, but not on a wall other than the one where it went down, or once a
+// blow has been taken back. So a Z that calls off some blows can't go on to undo another.
 fn hear_key(event: KeyEvent) {
   if not event.repeat { @is_key_dropped = false }
   if @listener.press(event, keys.commands) is some(order) and not @is_key_dropped { give(order) }
@@ -108,6 +110,7 @@ fn report(visit: Visit) {
   @score = score_of(visit.world().tallies)
   @ticket_text = ticket_in(visit.world())
   @standing = visit.attempt?.standing
+  @can_take_back = visit.world().can_take_back()
   @aimed_at = visit.world().repairman.target.set
 
   // Writing an equal list would still have the counter drawn again.
@@ -118,7 +121,7 @@ fn report(visit: Visit) {
 view Page() {
   <main class="dark" on.keydown={hear_key(event)}>
     <h1 class="sr-only">"One Good Thump"</h1>
-    <Docket standing={@standing} on.order={give(value)}/>
+    <Docket standing={@standing} can_take_back={@can_take_back} on.order={give(value)}/>
     <Verdict standing={@standing} on.order={give(value)}/>
     <canvas
       role="img"

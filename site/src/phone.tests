@@ -54,3 +54,25 @@ test "the map takes him to each set in the shop, and strikes none" {
 
   expect counts(tab) == [5315, 31_549, 0]
 }
+
+test "by touch, a tap is taken back, and the button leaves a job's picture its room" {
+  set_time_limit(120s)
+  tab = open_on_phone()
+  tab.tap("Works alone")
+  wait(1500ms)
+  tab.tap(css("canvas"))
+  wait(2s)
+  expect tab.has_text(css(".job"), "At the news:") and counts(tab)[0] > 5315
+  tab.tap("Take it back")
+  wait(100ms)
+  expect counts(tab)[0] == 5315
+
+  tab.reload()
+  tab.set_gpu_drawing(false)
+  for target in ["Job book", "Both ends"] { tab.tap(target) }
+  wait(200ms)
+  (picture, button) = (tab.bounding_box(css("canvas")), tab.bounding_box("Take it back"))
+  expect tab.texts(css(".docket h2")) == ["Both ends"] and picture.height >= 520.0
+  expect tab.is_visible("Take it back") and not button.overlaps(picture)
+  expect button.x + button.width <= 390.0 and button.y >= 0.0 and button.height >= 36.0
+}

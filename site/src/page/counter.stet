@@ -27,7 +27,9 @@ pub view Counter(score: Score, ticket: Str, locked: Settings?, children: view(),
     <div class="hint">
       <p>
         "Click to tap. " <b>"Hold and let go"</b> " to thump. Hold longer to wallop."
-        <span class="wide-only">" Or use the arrows (Shift aims) and 1, 2, 3."</span>
+        <span class="wide-only">
+          " Or use the arrows (Shift aims) and 1, 2, 3. Z takes it back."
+        </span>
       </p>
       <p class="job">{ticket}</p>
     </div>

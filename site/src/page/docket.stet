@@ -1,11 +1,11 @@
-// The docket above the picture, which has the job in hand. In the shop it has just the book.
+// The docket above the picture, which has the job in hand. In the shop it has just two buttons.
 import icons { Icon }
 import ../controls { Order }
 import ../jobs/attempt { Standing }
 import ./book { Book, StarRow }
 import ./record
 
-pub view Docket(standing: Standing?, on.order: Order) {
+pub view Docket(standing: Standing?, can_take_back: Bool, on.order: Order) {
   var is_book_open = false
 
   <header class="docket" class.in-job={standing is not none}>
@@ -21,6 +21,9 @@ pub view Docket(standing: Standing?, on.order: Order) {
       }
       <button class="small" aria-haspopup="dialog" on.click={@is_book_open = true}>
         <Icon name={icons.book_open}/>"Job book"
+      </button>
+      <button class="small" disabled={not can_take_back} on.click={on.order(:take_back)}>
+        <Icon name={icons.undo_2}/>"Take it back"
       </button>
     </div>
   </header>

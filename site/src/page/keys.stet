@@ -13,6 +13,7 @@ pub const commands: List<Command<Order>> = [
   Command { id: Order.strike(hardest_tap), label: "Tap", keys: "1" },
   Command { id: Order.strike(58), label: "Thump", keys: "2" },
   Command { id: Order.strike(most_force), label: "Wallop", keys: "3" },
+  Command { id: Order.take_back, label: "Take it back", keys: "z" },
 ]
 
 test "the keys 1, 2 and 3 give a tap, a thump and a wallop, and no other key strikes" {
