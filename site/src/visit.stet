@@ -7,10 +7,11 @@ import ./rules/settings { Settings }
 import ./world { World, are_landed_or_waiting, are_still_waiting }
 
 pub type Visit { pub readonly shop: World, pub readonly attempt: Attempt? = none }
-  // Nothing done in a job changes the shop's wall, or whose it is.
+  // Nothing done in a job changes the shop's wall, whose it is, or what can be taken back there.
   claim every method {
     if old @attempt is not none {
       identical(@shop.wall, old @shop.wall)
+        and identical(@shop.snapshot, old @shop.snapshot)
         and @shop.rounds.is_his_wall == old @shop.rounds.is_his_wall
     }
   }
@@ -37,9 +38,17 @@ pub fn Visit.obey(edit self, order: Order) {
     else => @attempt?.standing == old @attempt?.standing
   }
 
-  // No other order makes him forget a blow.
-  claim if not order.is_leaving() {
-    are_still_waiting((old self).world().repairman.blows, @world().repairman.blows)
+  // Only a move, or taking back, makes him forget a blow.
+  spec was = (old self).world()
+  claim if not order.is_leaving() and order is not :take_back {
+    are_still_waiting(was.repairman.blows, @world().repairman.blows)
+  }
+
+  // The blow that's taken back is on the wall that's shown.
+  claim if order is :take_back and was.asked_count == 0 and was.snapshot is some(earlier) {
+    identical(@world().wall, earlier.wall)
+  } else if not order.is_leaving() {
+    identical(@world().wall, was.wall) and identical(@world().snapshot, was.snapshot)
   }
 
   // The switch for working alone is the shop's, wherever it's flipped.
@@ -63,7 +72,8 @@ pub fn Visit.tick(edit self, sliders: Settings) -> ignorable Finish? {
 
   claim if old @attempt is not none { identical(@shop, old @shop) }
 
-  // In the shop or in a job, a blow only stops waiting when it lands.
+  // In the shop or in a job, nothing is taken back unasked, and a blow waits until it lands.
+  claim World.obey never called
   claim last World.tick returned landed
     and are_landed_or_waiting((old self).world().repairman.blows, landed, @world().repairman.blows)
 

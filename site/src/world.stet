@@ -52,22 +52,31 @@ pub type World {
   claim @tallies.size == sets.count
   claim every set, tally in @tallies { is_tally_of(tally, set, @wall.grains) }
   claim every method { are_same_grains((old self).wall.grains, @wall.grains) }
+  claim if @snapshot is some(earlier) { are_same_grains(earlier.wall.grains, @wall.grains) }
+  // He plans nothing while a person's blow is waiting, so none of his own gets behind it.
+  claim 0 <= @asked_count <= @repairman.blows.size
+  claim if @asked_count > 0 { @rounds.planned is none }
   // Only an order can change whose wall it is. On a person's, all that he strikes unasked is taps.
   claim every pub method except [obey] { @rounds.is_his_wall == old @rounds.is_his_wall }
   claim every pub method except [obey] {
     before Repairman.strike(_, force) { old @rounds.is_his_wall or heft_of(force) == :tap }
   }
-  // Only an order or a tick can change the blows that are waiting, and each claims just how.
-  claim every pub method except [obey, tick] { @repairman.blows == old @repairman.blows }
+  // Only an order or a tick can change the waiting blows or the snapshot, and each claims just how.
+  claim every pub method except [obey, tick] {
+    @repairman.blows == old @repairman.blows
+      and @asked_count == old @asked_count
+      and identical(@snapshot, old @snapshot)
+  }
 
 pub fn World.new() -> World {
-  claim result.rounds.is_his_wall
+  claim result.rounds.is_his_wall and not result.can_take_back()
 
   World.with_wall(:opening)
 }
 
 pub fn World.for_job(job: Job) -> World {
   claim not result.works_alone and result.repairman.blows.is_empty()
+  claim not result.can_take_back()
 
   var world = World.with_wall(job.start)
   world.repairman.aim_at(Target { set: news })
@@ -95,7 +104,24 @@ pub fn World.focus(self) -> Vec2 {
 }
 
 pub fn World.obey(edit self, order: Order) {
-  claim identical(@wall, old @wall)
+  // Taking back calls off a person's waiting blows. If there are none, it puts the wall back, once.
+  spec is_calling_off = order is :take_back and old @asked_count > 0
+  spec is_going_back = order is :take_back and not is_calling_off and old @snapshot is not none
+  claim if is_going_back {
+    old @snapshot is some(earlier) and identical(@wall, earlier.wall) and @snapshot is none
+  } else {
+    identical(@wall, old @wall) and identical(@snapshot, old @snapshot)
+  }
+
+  claim if is_calling_off or is_going_back {
+    @repairman.target == old @repairman.target
+      and @works_alone == old @works_alone
+      and @rounds.planned is none
+      and @rounds.wait_ticks == 600
+  } else if order is :take_back {
+    identical(self, old self)
+  }
+
   claim @watched
     == if order is :step(_, _) | :go_to(_) { @repairman.target.set } else { old @watched }
   claim if order is :go_to(set) { @watched == set }
@@ -106,11 +132,14 @@ pub fn World.obey(edit self, order: Order) {
   spec is_blow = order is :strike(_) or (order is :let_fly and is_pressing)
   spec is_taken = is_blow and old @repairman.blows.size < 3
   claim @rounds.is_his_wall == (old @rounds.is_his_wall and not is_taken)
-  claim if order.is_leaving() {
+
+  // Only a move, or taking back, makes him forget a blow.
+  claim if order.is_leaving() or is_calling_off or is_going_back {
     @repairman.blows.is_empty() and @repairman.force() is none
   } else {
     are_still_waiting(old @repairman.blows, @repairman.blows)
       and @repairman.blows.size == old @repairman.blows.size + Int(is_taken)
+      and @asked_count == old @asked_count + Int(is_taken)
   }
 
   if order is :take_back and not @can_take_back() { return }
@@ -186,9 +215,19 @@ pub fn World.tick(edit self, settings: Settings) -> ignorable Blow? {
   // Whether or not he works alone, he forgets no blow that's waiting.
   claim are_landed_or_waiting(old @repairman.blows, result, @repairman.blows)
 
-  // Unless he works alone, he adds no blow of his own to those that are waiting.
+  // The snapshot is of the wall just before a person's blow lands. No blow of his own replaces it.
+  spec is_asked_for = result is not none and old @asked_count == old @repairman.blows.size
+  claim if is_asked_for {
+    @snapshot is some(earlier) and identical(earlier.wall, old @wall)
+  } else {
+    identical(@snapshot, old @snapshot)
+  }
+
+  claim @asked_count == old @asked_count - Int(is_asked_for)
+
+  // He adds a blow of his own only while he works alone, and none of a person's is waiting.
   claim @works_alone == old @works_alone
-  claim if not @works_alone {
+  claim if not @works_alone or old @asked_count > 0 {
     if result is some(blow) {
       old @repairman.blows == [blow] + @repairman.blows
     } else {

@@ -27,7 +27,7 @@ const breaking_point = 12
 pub type Rounds {
   pub readonly is_his_wall: Bool = true,
   pub readonly planned: Force? = none,
-  wait_ticks: Int = opening_wait,
+  pub readonly wait_ticks: Int = opening_wait,
   temper: Int = full_temper,
   blows_here: Int = 0,
   is_done: Bool = false,
