@@ -10,7 +10,7 @@ It's written in Stet, and needs a browser that has WebGPU.
 
 ## What you can do
 
-Point at a set, and the repairman rides his ladder to it. Press to wind him up, and let go to land the blow. Or choose a set with the arrow keys, move his fist along it with Shift and left or right, and strike with 1, 2 or 3.
+Point at a set, and the repairman rides his ladder to it. Press to wind him up, and let go to land the blow. Or choose a set with the arrow keys, move his fist along it with Shift and left or right, and strike with 1, 2 or 3. Z takes a blow back.
 
 - **A tap** is a click. It's slow work, and harms nothing.
 - **A thump** takes up to about a second. Three good ones raise about half a picture, and shake scraps out of its neighbors. His hand steadies the set that he hits.
@@ -83,23 +83,25 @@ The rules are in site/src/rules, and keep their state in whole numbers. They tak
 - **Every grain keeps its color and has exactly one home,** which no other grain shares. A grain can only be held in its own set.
 - **Shocks weaken with distance.** Of any two columns of grains that a shock jolts, on any shelves, the one that's farther from the blow gets the weaker jolt. The distance is that of the shortest way along planks and uprights. Each grain at rest feels its own column's jolts, and no others.
 - **A grain that's leaping from a heap, or falling, never flies on past its home.** It catches if it comes within reach, even on the straight way between two ticks. No other grain catches. That reach is from one to three cells.
-- **Taps never shake a grain free,** however many overlap, and nor do thumps on the grain's own set. Only a wallop can take a grain farther from its own set.
+- **Taps never shake a grain free,** however many overlap, and nor do thumps on the grain's own set. No blow but a wallop can take a grain farther from its own set.
 - **Patient tapping always brings every picture back.** Start from any state of the wall, with the sliders anywhere, and leave them there. Let it settle, and then give each set in turn the same tap, waiting for the grains each time. Within 30 rounds, every grain is held at its home. patience.stet proves that of the same `strike` and `tick` that the page runs.
 - **More springiness never weakens a shock, and more cling never shortens a grain's reach or loosens its hold.**
 - **Each dune is as deep as the grains that lie in it.**
 - **The tallies are right.** Each set's counts of held, heaped, moving and stray grains are never out of date. Those that are home, loose and astray add up to 36,864.
 - **A press of up to 12 ticks, or a fifth of a second, is a tap,** and none of up to a second is a wallop.
-- **The repairman lands only blows that he's asked for,** by you or by his own rounds, each at most once, in order, and as it was aimed. He ignores one just when three are waiting, and forgets no other, except that opening or leaving a job drops them all, and any wind-up. The wall gets each blow that he lands, and no others.
+- **The repairman lands only blows that he's asked for,** by you or by his own rounds, each at most once, in order, and as it was aimed. He ignores one just when three are waiting, and forgets no other, whether or not he may work alone. The only exceptions are opening or leaving a job, and taking back, which drop them all, and any wind-up. The wall gets each blow that he lands, and no others.
 - **Once your first blow has landed, every blow that he lands unasked is a tap.** The wall becomes yours just when he takes a blow from you, and stays yours. From then on he adds only taps of his own to the blows that are waiting, which land in order.
+- **A blow that's taken back leaves every grain exactly as it was just before that blow landed,** and the dunes, the shocks and the next blow's luck too. That's always your latest blow to land, however many taps he has made since, and there's then nothing to take back until another of yours lands.
+- **While a blow of yours is waiting, taking back leaves the wall alone,** and you can still take back the last one that landed. Either way it leaves his aim, his leave to work alone and whose wall it is. With nothing to take back or call off, it changes nothing in the shop or the job. No other order changes the wall that he's at.
 - **The close-up turns to each set that you step to, or choose on the map,** and never turns away from the one that he's aimed at. That the camera follows is only tested.
 - **The count of a set's grains that are in other sets is right,** and no set has more of them than the one that's named, nor does an earlier one have as many.
 
 The rules about grains hold on every wall, a job's as much as the shop's. These are proved of the jobs:
 
-- **A job's count is exactly the blows of yours that landed.** It starts at 0, and goes up just when the wall is struck. He adds no blow of his own there. Once the job is done, the count never changes.
+- **A job's count is exactly the blows of yours that landed.** It starts at 0, goes up just when the wall is struck, and stays as it is when a blow is taken back. He adds no blow of his own there. Once the job is done, the count never changes.
 - **A job is done at the first tick** after which each wanted set holds all its grains, no blow is waiting and no shock is running. It reports a finish just then, with its count. Which sets each job wants is only tested.
 - **A job's wall always runs with its locked sliders.**
-- **Nothing done in a job changes the shop's wall,** or whose it is. No blow or press is left waiting there.
+- **Nothing done in a job changes the shop's wall,** whose it is, or the blow that you can take back there. No blow or press is left waiting there.
 - **Nothing done before an attempt changes how it starts.** Opening a job gives the same wall and repairman each time.
 - **Patient tapping finishes every job.** It leaves every grain held, and such a wall meets any job once no blow or shock is left. Those are two proofs, and a test puts them together for each job.
 - **A best is the lowest count among the finishes that are kept,** so adding more, in any order, never makes it worse. A finish is a new best just when it's lower than all of its job's. Saving them is only tested.
@@ -125,10 +127,11 @@ The rules about grains hold on every wall, a job's as much as the shop's. These 
 - That he waits ten seconds for you, and mends the wall alone with the sliders at their middles.
 - That on his own wall he thumps, and gives it one more for luck. On yours, that his taps bring all twelve back within ten minutes, and that he then stops.
 - The controls, in input.tests. The keys 1, 2 and 3 land a tap, a thump and a wallop, and a click or a touch lands a tap. The pointer and the arrows choose the right set, and the keys can aim to within half a fist of anywhere that a pointer can. A right click lands nothing, and nor does a press that the browser cancels, or one that ends while the GPU is away. pointers.tests has two pointers press, move and let go in any order.
+- That after you take a blow back he lands nothing for ten seconds, and the sets stand and play as they did. slips.tests has the button and the key Z: when the button is greyed, that the page follows the wall in the next frame, that the sliders stay, and that both are ignored while the GPU is away.
 - That every grain is sent to the GPU once, in its color, for the screen that it's in or the air between two. pictures.tests then looks at over twenty points of each of the twelve screens, as the shop opens.
 - Each job's title, par, wanted sets and starting wall, that Away match's wall does settle, and that every par can be met by keyboard. Those are in jobs/attempt.tests and playing.tests.
 - That a best outlasts a reload, that two tabs which finish together keep the better count, and that a job plays when storage is full or garbled. Each new best is saved under a key of its own, and none is removed, so no tab can write over a better one. finishing.tests also looks in the picture for the marks, the stars and his medal.
-- That the book works by mouse, keyboard and touch, and that a job leaves the picture two thirds of a phone of 390 by 780.
+- That the book and "Take it back" work by mouse, keyboard and touch, and that a job leaves the picture two thirds of a phone of 390 by 780.
 - The rest of what the page shows. app.tests reads its text, and looks in the picture for a rising newsreader, flying scraps, cabinets, shelves, shocks, the repairman, his gauge and the cat.
 
 The tests only check that the sound runs without an error. The page has only been run on Chromium's software GPU.
@@ -146,6 +149,8 @@ These are the milliseconds that an average frame takes on the built page, in Chr
 
 The table is from before the job book. Side by side on another machine, where a frame took about 8 ms, the book added about 3%. Opening a job there took about 0.2 seconds, or 0.4 for Away match, whose wall has to settle first.
 
+Each blow of yours copies the wall as it lands, so that it can be taken back. Just one copy is kept for each wall, which takes about 5 MB. Under taps, an average frame went from 6.5 to 6.7 ms, in one run of each by `stet profile`.
+
 `stet test --scripts` runs site/test/wallop_cost.mjs. That counts the work of a tick under wallops, and of packing its grains for the GPU, and fails if either grows by a quarter, or if the page loses its Wasm. It doesn't count the rest of the drawing.
 
 ## The code
@@ -157,11 +162,12 @@ The table is from before the job book. Side by side on another machine, where a 
 | world.stet, scene.stet | One ticks everything, and the other draws it |
 | jobs/ | The six jobs, an attempt at one, and the bests |
 | visit.stet | The shop's world, and the attempt that's shown in its place |
+| taking_back.stet | The proof that a blow can be taken back, however much later |
 | art/ | The flat shapes and letters that everything is painted with. There are no images |
 | programs/ | The twelve pictures |
 | shop/, repairman/ | The furniture and the man |
 | app.stet, page/ | The page, its controls and its sound |
 
-The grains move on the CPU, as Wasm, and the GPU only draws. So if a browser takes its GPU away, the shop waits and loses nothing. Blows that are asked for meanwhile are ignored, but the sliders and switches still count, and a job can be opened or left.
+The grains move on the CPU, as Wasm, and the GPU only draws. So if a browser takes its GPU away, the shop waits and loses nothing. Blows that are asked for or taken back meanwhile are ignored, but the sliders and switches still count, and a job can be opened or left.
 
 The page uses Stet's look, icons and shortcuts widget, with the browser's own sliders and switches. The book is its dialog and data table, and the bests are its storage's records. A finished job isn't announced by a toast, since that would go by itself, and the offer of the next job has to stay until you leave.
