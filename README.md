@@ -47,7 +47,7 @@ The button "Take it back", or the key Z, undoes a slip of the hand, in the shop 
 - **While a blow of yours is waiting, it only calls off the waiting blows,** and leaves the wall alone. Use it again to take back the last one that landed.
 - **Either way, he drops everything:** a press that's held, and a blow of his own that hasn't landed. He waits his usual ten seconds before he works alone. A key that's held stops repeating, so holding Z counts once.
 - **With nothing to take back or call off,** the button is greyed and Z does nothing, even to a press that's held. Both are ignored while the GPU is away.
-- **Only the wall goes back.** The sliders, the switches and his aim stay as you have them, and a wall that has become yours stays yours.
+- **Only the wall goes back.** The sliders, the switches and his aim stay as you have them, and the wall stays yours, even if you call off or take back your only blow.
 - **In a job, a blow that's taken back still counts,** since it landed. A job that's done stays done.
 - **Each wall has its own blow to take back.** An attempt starts with none, and the shop's is still there when you come back.
 
@@ -92,7 +92,7 @@ The rules are in site/src/rules, and keep their state in whole numbers. They tak
 - **The repairman lands only blows that he's asked for,** by you or by his own rounds, each at most once, in order, and as it was aimed. He ignores one just when three are waiting, and forgets no other, whether or not he may work alone. The only exceptions are opening or leaving a job, and taking back, which drop them all, and any wind-up. The wall gets each blow that he lands, and no others.
 - **Once your first blow has landed, every blow that he lands unasked is a tap.** The wall becomes yours just when he takes a blow from you, and stays yours. From then on he adds only taps of his own to the blows that are waiting, which land in order.
 - **A blow that's taken back leaves every grain exactly as it was just before that blow landed,** and the dunes, the shocks and the next blow's luck too. That's always your latest blow to land, however many taps he has made since, and there's then nothing to take back until another of yours lands.
-- **While a blow of yours is waiting, taking back leaves the wall alone,** and you can still take back the last one that landed. Either way it leaves his aim, his leave to work alone and whose wall it is. With nothing to take back or call off, it changes nothing in the shop or the job. No other order changes the wall that he's at.
+- **While a blow of yours is waiting, taking back leaves the wall alone,** and you can still take back the last one that landed. Taking back never changes his aim, whether he may work alone, or whose wall it is. With nothing to take back or call off, it changes nothing in the shop or the job. No other order changes the wall that he's at.
 - **The close-up turns to each set that you step to, or choose on the map,** and never turns away from the one that he's aimed at. That the camera follows is only tested.
 - **The count of a set's grains that are in other sets is right,** and no set has more of them than the one that's named, nor does an earlier one have as many.
 
