@@ -79,48 +79,61 @@ The rules are in site/src/rules, and keep their state in whole numbers. They tak
 
 ### Proved
 
-- **No grain is ever lost.** There are always 36,864. Each is inside a screen or on its way between two, which its type ensures.
-- **Every grain keeps its color and has exactly one home,** which no other grain shares. A grain can only be held in its own set.
-- **Shocks weaken with distance.** Of any two columns of grains that a shock jolts, on any shelves, the one that's farther from the blow gets the weaker jolt. The distance is that of the shortest way along planks and uprights. Each grain at rest feels its own column's jolts, and no others.
-- **A grain that's leaping from a heap, or falling, never flies on past its home.** It catches if it comes within reach, even on the straight way between two ticks. No other grain catches. That reach is from one to three cells.
-- **Taps never shake a grain free,** however many overlap, and nor do thumps on the grain's own set. No blow but a wallop can take a grain farther from its own set.
-- **Patient tapping always brings every picture back.** Start from any state of the wall, with the sliders anywhere, and leave them there. Let it settle, and then give each set in turn the same tap, waiting for the grains each time. Within 30 rounds, every grain is held at its home. patience.stet proves that of the same `strike` and `tick` that the page runs.
-- **More springiness never weakens a shock, and more cling never shortens a grain's reach or loosens its hold.**
-- **Each dune is as deep as the grains that lie in it.**
-- **The tallies are right.** Each set's counts of held, heaped, moving and stray grains are never out of date. Those that are home, loose and astray add up to 36,864.
-- **A press of up to 12 ticks, or a fifth of a second, is a tap,** and none of up to a second is a wallop.
-- **The repairman lands only blows that he's asked for,** by you or by his own rounds, each at most once, in order, and as it was aimed. He ignores one just when three are waiting, and forgets no other, whether or not he may work alone. The only exceptions are opening or leaving a job, and taking back, which drop them all, and any wind-up. The wall gets each blow that he lands, and no others.
-- **Once your first blow has landed, every blow that he lands unasked is a tap.** The wall becomes yours just when he takes a blow from you, and stays yours. From then on he adds only taps of his own to the blows that are waiting, which land in order.
-- **A blow that's taken back leaves every grain exactly as it was just before that blow landed,** and the dunes, the shocks and the next blow's luck too. That's always your latest blow to land, however many taps he has made since, and there's then nothing to take back until another of yours lands.
-- **While a blow of yours is waiting, taking back leaves the wall alone,** and you can still take back the last one that landed. Taking back never changes his aim, whether he may work alone, or whose wall it is. With nothing to take back or call off, it changes nothing in the shop or the job. No other order changes the wall that he's at.
-- **The close-up turns to each set that you step to, or choose on the map,** and never turns away from the one that he's aimed at. That the camera follows is only tested.
-- **The count of a set's grains that are in other sets is right,** and no set has more of them than the one that's named, nor does an earlier one have as many.
+A tick is one step of the world, and the page runs 60 in a second. A jolt is what one column of grains feels as a shock passes under it.
 
-The rules about grains hold on every wall, a job's as much as the shop's. These are proved of the jobs:
+Of the grains, on every wall:
+
+- **No grain is ever lost.** There are always 36,864, and each is inside a screen or on its way between two.
+- **Every grain keeps its color and has exactly one home,** which no other grain shares. A grain can only be held in its own set.
+- **Shocks weaken with distance.** Of any two columns that a shock jolts, the one that's farther from the blow gets the weaker jolt. Distance is measured the shortest way along planks and uprights. A grain at rest feels only its own column's jolts.
+- **A grain that's leaping from a heap, or falling, never flies on past its home.** It catches if it comes within reach, even between two ticks. That reach is from one to three cells. No other grain catches.
+- **Taps never shake a grain free,** however many overlap, and nor do thumps on the grain's own set. No blow but a wallop can take a grain farther from its own set.
+- **Patient tapping always brings every picture back.** Start from any wall, with the sliders anywhere, and leave them there. Let it settle, and then give each set in turn the same tap, waiting for the grains each time. Within 30 rounds, every grain is held at its home.
+- **More springiness never weakens a shock, and more cling never shortens a grain's reach.** That more cling also makes a grain harder to shake free is only tested.
+- **Each dune is as deep as the grains that lie in it.**
+- **The counts of grains are right.** Each set's counts of held, heaped, moving and stray grains are never out of date. Those that are home, loose and astray add up to 36,864.
+- **The count of a set's grains that are in other sets is right,** and so is the set that has most. A tie goes to the first.
+
+Of the repairman:
+
+- **A wind-up of up to 12 ticks, or a fifth of a second, is a tap.** None of up to 60 ticks is a wallop.
+- **He lands only blows that he has taken on,** whether yours or his own. Each lands at most once, in order, and where he was aimed when he took it. The wall gets each blow that he lands, and no others.
+- **He forgets no waiting blow,** whether or not he may work alone, unless you take back, or open or leave a job. He ignores a new blow just when three are waiting.
+- **Once your first blow has landed, every blow that he lands unasked is a tap.** The wall becomes yours just when he takes a blow from you, and stays yours.
+- **The close-up turns to each set that you step to, or choose on the map,** and never turns away from the one that he's aimed at. That the camera follows is only tested.
+
+Of taking back:
+
+- **A blow that's taken back leaves every grain exactly as it was just before that blow landed,** and the dunes, the shocks and the next blow's luck too. It's always your latest blow to land, however many taps he has made since. There's then nothing to take back until another of yours lands.
+- **While a blow of yours is waiting, taking back leaves the wall alone.** You can still take back the last one that landed.
+- **Taking back drops his wind-up and every waiting blow.** It never changes his aim, whether he may work alone, or whose wall it is. With nothing to take back or call off, it changes nothing.
+
+Of the jobs:
 
 - **A job's count is exactly the blows of yours that landed.** It starts at 0, goes up just when the wall is struck, and stays as it is when a blow is taken back. He adds no blow of his own there. Once the job is done, the count never changes.
-- **A job is done at the first tick** after which each wanted set holds all its grains, no blow is waiting and no shock is running. It reports a finish just then, with its count. Which sets each job wants is only tested.
+- **A job is done as soon as** each wanted set holds all its grains, no blow is waiting and no shock is running. Which sets each job wants is only tested.
 - **A job's wall always runs with its locked sliders.**
-- **Nothing done in a job changes the shop's wall,** whose it is, or the blow that you can take back there. No blow or press is left waiting there.
+- **Nothing done in a job changes the shop's wall,** whose it is, or the blow that you can take back there. No blow or press is left waiting in the shop.
 - **Nothing done before an attempt changes how it starts.** Opening a job gives the same wall and repairman each time.
-- **Patient tapping finishes every job.** It leaves every grain held, and such a wall meets any job once no blow or shock is left. Those are two proofs, and a test puts them together for each job.
-- **A best is the lowest count among the finishes that are kept,** so adding more, in any order, never makes it worse. A finish is a new best just when it's lower than all of its job's. Saving them is only tested.
-- **The stars are right for every count,** given the par.
+- **Patient tapping finishes every job.** One proof says that it brings every grain home, and another that such a wall finishes any job once no blow or shock is left. A test puts the two together for each job.
+- **A best is the lowest count among the saved finishes,** so another finish never makes it worse. A finish is a new best just when it's lower than all the others of its job. Saving them is only tested.
+- **Every count gets the right number of stars,** given the par.
 
 ### Where the proofs stop
 
-- They begin at the repairman. Which order a key, a press or a switch gives him is only tested.
+- **Getting what you do to the repairman is only tested.** That covers whether a key, a press or a button reaches him just once, in the shop or in a job, and with the aim and strength that you chose. It covers timing a press, and calling off, too. REVIEWS.md has cases where the controls go wrong.
 - His ride isn't proved, so it's only tested that a waiting blow does land, and how soon.
-- They end at the grains, their tallies and a job's count. Nothing about the picture or the page's text is proved.
-- They say that a farther jolt is weaker, and not how many grains it frees, which is partly luck, or how high they leap. The struck set's grains leap higher than a neighbor's do for the same jolt.
-- Catching leaves out a grain that's just been shaken free and is still rising, one that's hopping between sets, and one that rolls down a dune as it lands. Those never catch.
-- They take the sets' places along the shelves, and the grains' first colors, as given.
-- They cover calls that return. Patient tapping is also proved to end, and not to panic unless a column is 2^56 grains deep. Elsewhere, an index or a range that the compiler couldn't prove is checked at run time.
+- Nothing about the picture or the page's text is proved, including how the counts and stars are shown.
+- The proofs say that a farther jolt is weaker, and not how many grains it frees, which is partly luck, or how high they leap. The struck set's grains leap higher than a neighbor's do for the same jolt.
+- A grain never catches while it's still rising from being shaken free, hopping between sets, or rolling down a dune as it lands.
+- The proofs take the sets' places along the shelves, and the grains' first colors, as given.
+- They don't rule out a crash or a hang, except that patient tapping is proved to end, and not to crash unless a column is 2^56 grains deep. Elsewhere, an index or a range that the compiler couldn't prove is checked at run time.
 
 ### Only tested
 
 - How much a blow raises, shakes free or throws, how hard it jolts each set, and how much each slider does.
 - That thirty wallops take every grain along a recorded path, and leave the same counts on the page.
+- That more cling protects a struck set's neighbors.
 - Which figure of the score is which, and that a picture counts as whole just when all its grains are home.
 - That each grain starts with the color of its home in its set's program.
 - That the repairman reaches any set and lands a blow within a second and a half, even on bouncing shelves, keeps up with one every 16 ticks, and lands 15 of 20 at six a second.
