@@ -2,9 +2,9 @@
 import test_tabs { BrowserTab, TestColor, css, open_blank_tab, wait }
 
 // The GPU is slow in a test, so the tab draws nothing except when a test calls `look`.
-pub fn open_shop(works_alone: Bool = false, width: Int = 870) -> BrowserTab {
+pub fn open_shop(works_alone: Bool = false, width: Int = 870, height: Int = 618) -> BrowserTab {
   tab = open_blank_tab()
-  tab.resize(width, 618)
+  tab.resize(width, height)
   enter(tab, works_alone)
 }
 

@@ -1,0 +1,92 @@
+// A second click or touch that was meant for a button, and finds the picture in its place.
+import test_tabs { BoundingBox, BrowserTab, css, wait }
+import ./visiting { blows, counts, hold, open_job, open_on_phone, open_shop, strike, verdict }
+
+with test_tabs
+
+const news = "The six o'clock news"
+
+// A mouse on a laptop, or a finger on a phone.
+data Hand { tab: BrowserTab, is_finger: Bool }
+
+// He's aimed at the middle of the news, and doesn't work alone.
+fn Hand.new(is_finger: Bool) -> Hand {
+  tab = if is_finger { open_on_phone() } else { open_shop(width: 1280, height: 720) }
+  if is_finger { tab.tap("Works alone") }
+  for key in ["left", "right"] { tab.press(key) }
+  Hand { tab, is_finger }
+}
+
+// Presses whatever is now in the middle of a box.
+fn Hand.press(self, box: BoundingBox, held: Duration = 0s) {
+  top = if @tab.count(css(".book")) > 0 { css(".book") } else { css("body") }
+  corner = @tab.bounding_box(top)
+  (x, y) = (box.x + box.width / 2.0 - corner.x, box.y + box.height / 2.0 - corner.y)
+  if @is_finger {
+    @tab.finger_down(top, x, y)
+    wait(held)
+    @tab.finger_up()
+  } else {
+    @tab.point_at(top, x, y)
+    @tab.pointer_down()
+    wait(held)
+    @tab.pointer_up()
+  }
+}
+
+fn Hand.double_click(self, target: Str, held: Duration = 0s) {
+  box = @tab.bounding_box(target)
+  @press(box)
+  wait(100ms)
+  @press(box, held: held)
+}
+
+test "a double click on Back to the shop leaves the wallop there to take back" {
+  set_time_limit(240s)
+  hand = Hand(each(false, true))
+  tab = hand.tab
+  strike(tab, "2", times: 7)
+  expect counts(tab)[0] == 8012
+  for key in ["right", "3"] { tab.press(key) }
+  wait(8s)
+  expect counts(tab)[0] == 6335
+  open_job(tab, "Neighbors")
+  hand.double_click("Back to the shop")
+  wait(5s)
+  expect counts(tab)[0] == 6335
+  strike(tab, "z")
+  expect counts(tab)[0] == 8012
+}
+
+test "a double click in the book strikes nothing, though the second click is held" {
+  set_time_limit(120s)
+  hand = Hand(false)
+  tab = hand.tab
+  tab.click("Job book")
+  hand.double_click("Close")
+  wait(5s)
+  expect counts(tab)[0] == 5315 and tab.is_disabled("Take it back")
+
+  tab.click("Job book")
+  hand.double_click("Neighbors", held: 2s)
+  wait(5s)
+  expect blows(tab) == "0 blows · par 20" and counts(tab)[0] == 5315
+  hold(tab, 600, 480, 0s)
+  wait(2s)
+  expect blows(tab) == "1 blow · par 20"
+}
+
+test "a key strikes as soon as a job is open, and a double click on Next job doesn't" {
+  set_time_limit(240s)
+  hand = Hand(false)
+  tab = hand.tab
+  for target in ["Job book", news] { tab.click(target) }
+  strike(tab, "2")
+  expect blows(tab) == "1 blow · par 8"
+  strike(tab, "2", times: 6)
+  expect verdict(tab) == ["★★★ Done in 7. A new best!", "Next job"]
+  hand.double_click("Next job")
+  wait(5s)
+  expect tab.texts(css(".docket h2")) == ["Both ends"]
+  expect blows(tab) == "0 blows · par 16" and counts(tab)[0] == 5315
+}
