@@ -90,3 +90,55 @@ test "a key strikes as soon as a job is open, and a double click on Next job doe
   expect tab.texts(css(".docket h2")) == ["Both ends"]
   expect blows(tab) == "0 blows · par 16" and counts(tab)[0] == 5315
 }
+
+type Screen = shop | job | book_in_shop | book_in_job | finished_job
+
+// It gets there by the keys, from wherever the page is, and leaves no blow to take back.
+fn Hand.go_to(self, screen: Screen) {
+  @tab.press("escape")
+  if screen is :shop | :book_in_shop {
+    if @tab.is_visible("Back to the shop") { @tab.press_in("Back to the shop", "enter") }
+  } else {
+    for target in ["Job book", news] { @tab.press_in(target, "enter") }
+  }
+
+  if screen is :finished_job { strike(@tab, "2", times: 7) }
+  @tab.press("z")
+  if screen is :book_in_shop | :book_in_job { @tab.press_in("Job book", "enter") }
+  wait(200ms)
+}
+
+// Where the buttons and switches are. All that's outside the book closes it, so that counts as one.
+fn Hand.buttons(self, screen: Screen) -> List<BoundingBox> {
+  outside = BoundingBox { x: 0, y: 100, width: 4, height: 4 }
+  match screen {
+    :shop | :job => @tab.bounding_boxes(css("button, [role=switch]"))
+    :book_in_shop | :book_in_job => @tab.bounding_boxes(css(".book button")) + [outside]
+    :finished_job => @tab.bounding_boxes(css(".verdict button"))
+  }
+}
+
+// "Take it back" stays greyed until he takes a blow from a person.
+fn Hand.expect_no_blows(self) {
+  for screen in Screen.all {
+    @go_to(screen)
+    for k, box in @buttons(screen) {
+      if k > 0 { @go_to(screen) }
+      @press(box)
+      wait(480ms)
+      @press(box)
+      wait(200ms)
+      expect @tab.count(css(".moves button:disabled", text: "Take it back")) == 1
+    }
+  }
+}
+
+test "no button on any screen strikes the wall when it's clicked twice" {
+  set_time_limit(600s)
+  Hand(false).expect_no_blows()
+}
+
+test "no button on any screen strikes the wall when it's touched twice" {
+  set_time_limit(600s)
+  Hand(true).expect_no_blows()
+}
