@@ -20,6 +20,8 @@ The keyboard has just those three strengths, where a pointer has all those betwe
 
 Only the latest press counts. A second finger, or a key that strikes, calls off the one that's being held.
 
+A double click on a button never strikes. For half a second after a click or a touch opens a job, starts it again, leaves it or closes the book, a press that begins on the picture is ignored, however long it's held. So is one that begins while a slow job is still opening. The keys work at once.
+
 He lands nearly four blows a second at most, and ignores any that's asked for while three are waiting. So of 20 clicks at six a second he lands 15, and he stops soon after you do.
 
 Each blow on a set improves its loose grains' aim, most of all under the fist. A grain doesn't catch while it's hopping between sets, rolling down a dune, or still rising from being shaken free. Once a picture is whole, it starts to play.
@@ -97,6 +99,7 @@ Of the grains, on every wall:
 Of the repairman:
 
 - **A wind-up of up to 12 ticks, or a fifth of a second, is a tap.** None of up to 60 ticks is a wallop.
+- **A press that begins while presses are being ignored does nothing until it ends,** and leaves any other press alone. Every other press gives the order to wind up. Which clicks start that time, and how long it lasts, are only tested.
 - **He lands only blows that he has taken on,** whether yours or his own. Each lands at most once, in order, and where he was aimed when he took it. The wall gets each blow that he lands, and no others.
 - **He forgets no waiting blow,** whether or not he may work alone, unless you take back, or open or leave a job. He ignores a new blow just when three are waiting.
 - **Once your first blow has landed, every blow that he lands unasked is a tap.** The wall becomes yours just when he takes a blow from you, and stays yours.
@@ -140,6 +143,7 @@ Of the jobs:
 - That he waits ten seconds for you, and mends the wall alone with the sliders at their middles.
 - That on his own wall he thumps, and gives it one more for luck. On yours, that his taps bring all twelve back within ten minutes, and that he then stops.
 - The controls, in input.tests. The keys 1, 2 and 3 land a tap, a thump and a wallop, and a click or a touch lands a tap. The pointer and the arrows choose the right set, and the keys can aim to within half a fist of anywhere that a pointer can. A right click lands nothing, and nor does a press that the browser cancels, or one that ends while the GPU is away. pointers.tests has two pointers press, move and let go in any order.
+- That no button or switch strikes the wall when it's clicked or touched twice. double_clicks.tests tries each one on each screen. A test's clock stands still while a job opens, so a slow one was tried by hand, where it took two seconds.
 - That after you take a blow back he lands nothing for ten seconds, and the sets stand and play as they did. slips.tests has the button and the key Z: when the button is greyed, that the page follows the wall in the next frame, that the sliders stay, and that both are ignored while the GPU is away.
 - That every grain is sent to the GPU once, in its color, for the screen that it's in or the air between two. pictures.tests then looks at over twenty points of each of the twelve screens, as the shop opens.
 - Each job's title, par, wanted sets and starting wall, that Away match's wall does settle, and that every par can be met by keyboard. Those are in jobs/attempt.tests and playing.tests.

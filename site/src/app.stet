@@ -11,11 +11,12 @@ import ./jobs/attempt { Standing }
 import ./page/counter { Counter }
 import ./page/docket { Docket, Verdict }
 import ./page/keys
+import ./page/presses
 import ./page/record
 import ./page/sound
 import ./page/ticket { ticket_in }
 import ./page/wall_map { WallMap }
-import ./pointers { Gesture, Pointers }
+import ./pointers { Gesture }
 import ./rules/sets { SetId }
 import ./rules/tally { Score, score_of }
 import ./scene
@@ -35,7 +36,6 @@ var aimed_at: SetId = 5
 var marked: List<SetId> = []
 var orders: List<Order> = []
 var listener = shortcuts.Listener()
-var pointers = Pointers.new()
 var is_key_dropped = false
 
 fn place_of(event: PointerEvent) -> Vec2 {
@@ -43,7 +43,7 @@ fn place_of(event: PointerEvent) -> Vec2 {
   @shown.top_left + uv * @shown.size
 }
 
-fn hear(event: PointerEvent, gesture: Gesture) { @orders += @pointers.hear(event.id, gesture) }
+fn hear(event: PointerEvent, gesture: Gesture) { @orders += presses.hear(event, gesture) }
 
 fn give(order: Order) {
   @orders.push(order)
@@ -103,6 +103,7 @@ task play {
     graphics.resize_to_display(canvas)
     @shown = lens.view(F32(canvas.width) / F32(max(canvas.height, 1)))
     scene.draw(visit.world(), @marked, canvas, @shown)
+    if given.any(order => order.is_leaving()) { presses.ignore_until_now() }
   }
 }
 

@@ -91,6 +91,38 @@ test "a key strikes as soon as a job is open, and a double click on Next job doe
   expect blows(tab) == "0 blows · par 16" and counts(tab)[0] == 5315
 }
 
+test "the picture takes a press half a second after a click, and at once after a key" {
+  set_time_limit(120s)
+  tab = open_shop()
+  for target in ["Job book", "Neighbors"] { tab.click(target) }
+  wait(500ms)
+  hold(tab, 600, 480, 0s)
+  wait(1s)
+  expect blows(tab) == "1 blow · par 20"
+
+  tab.click("Start again")
+  wait(490ms)
+  hold(tab, 600, 480, 0s)
+  wait(1s)
+  expect blows(tab) == "0 blows · par 20"
+
+  tab.press_in("Start again", "enter")
+  wait(100ms)
+  hold(tab, 600, 480, 0s)
+  wait(1s)
+  expect blows(tab) == "1 blow · par 20"
+
+  // Neither the book's heading nor "Take it back" uncovers the picture.
+  for target in ["Job book", css(".book h2")] { tab.click(target) }
+  tab.press("escape")
+  hold(tab, 600, 480, 0s)
+  wait(1s)
+  tab.click("Take it back")
+  hold(tab, 600, 480, 0s)
+  wait(1s)
+  expect blows(tab) == "3 blows · par 20"
+}
+
 type Screen = shop | job | book_in_shop | book_in_job | finished_job
 
 // It gets there by the keys, from wherever the page is, and leaves no blow to take back.
@@ -108,12 +140,14 @@ fn Hand.go_to(self, screen: Screen) {
   wait(200ms)
 }
 
-// Where the buttons and switches are. All that's outside the book closes it, so that counts as one.
+// Where the buttons and switches are. A job's whole row in the book works as a button, and so does
+// all that's outside the book.
 fn Hand.buttons(self, screen: Screen) -> List<BoundingBox> {
   outside = BoundingBox { x: 0, y: 100, width: 4, height: 4 }
   match screen {
     :shop | :job => @tab.bounding_boxes(css("button, [role=switch]"))
-    :book_in_shop | :book_in_job => @tab.bounding_boxes(css(".book button")) + [outside]
+    :book_in_shop | :book_in_job =>
+      @tab.bounding_boxes(css(".book button, .book tr:first-child .stars")) + [outside]
     :finished_job => @tab.bounding_boxes(css(".verdict button"))
   }
 }

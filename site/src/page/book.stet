@@ -2,13 +2,16 @@
 import fields
 import extra/data_table
 import widgets/dialog
+import ../controls { Order }
 import ../jobs/job { Job, Stars }
+import ./order_button { OrderButton }
+import ./presses
 import ./record
 
 data Entry { job: Job, par: Int, best: Int?, stars: Stars? }
 Entry is fields.Fields
 
-pub view Book(on.choose: Job, on.close) {
+pub view Book(on.order: Order, on.close) {
   live columns = [
     data_table.column("job", "Job", sortable: false),
     data_table.column("par", "Par", sortable: false, numeric: true),
@@ -22,23 +25,43 @@ pub view Book(on.choose: Job, on.close) {
 
   live table = data_table.table(@entries, entry => entry.job.name, @columns)
 
-  <dialog.Dialog class="book light" aria-label="Job book" on.close={on.close()}>
+  // A click outside the book closes it.
+  <dialog.Dialog
+    class="book light"
+    aria-label="Job book"
+    on.click={
+      if event.target_is_self and not presses.is_inside(event) {
+        presses.ignore_second_click(event)
+      }
+    }
+    on.close={on.close()}
+  >
     <header>
       <h2>"Job book"</h2>
-      <button type="button" class="small" on.click={on.close()}>"Close"</button>
+      <button
+        type="button"
+        class="small"
+        on.click={
+          presses.ignore_second_click(event)
+          on.close()
+        }
+      >
+        "Close"
+      </button>
     </header>
     <data_table.Table table={@table} label="Jobs" cards={false}>
       view cell(entry, field) {
         match field {
           "job" => {
-            <button
+            <OrderButton
               type="button"
               class="row-link link"
               autofocus={entry.job == Job.all[0]}
-              on.click={on.choose(entry.job)}
+              order={:open_job(entry.job)}
+              on.order={on.order(value)}
             >
               {entry.job.title}
-            </button>
+            </OrderButton>
             <small>"Mend {entry.job.goal}"</small>
           }
           "par" => "{entry.par}"

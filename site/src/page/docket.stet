@@ -3,6 +3,7 @@ import icons { Icon }
 import ../controls { Order }
 import ../jobs/attempt { Standing }
 import ./book { Book, StarRow }
+import ./order_button { OrderButton }
 import ./record
 
 pub view Docket(standing: Standing?, can_take_back: Bool, on.order: Order) {
@@ -16,22 +17,31 @@ pub view Docket(standing: Standing?, can_take_back: Bool, on.order: Order) {
     }
     <div class="moves">
       if standing is some(now) {
-        <button class="small" on.click={on.order(:open_job(now.job))}>"Start again"</button>
-        <button class="small" on.click={on.order(:back_to_shop)}>"Back to the shop"</button>
+        <OrderButton class="small" order={:open_job(now.job)} on.order={on.order(value)}>
+          "Start again"
+        </OrderButton>
+        <OrderButton class="small" order={:back_to_shop} on.order={on.order(value)}>
+          "Back to the shop"
+        </OrderButton>
       }
       <button class="small" aria-haspopup="dialog" on.click={@is_book_open = true}>
         <Icon name={icons.book_open}/>"Job book"
       </button>
-      <button class="small" disabled={not can_take_back} on.click={on.order(:take_back)}>
+      <OrderButton
+        class="small"
+        disabled={not can_take_back}
+        order={:take_back}
+        on.order={on.order(value)}
+      >
         <Icon name={icons.undo_2}/>"Take it back"
-      </button>
+      </OrderButton>
     </div>
   </header>
   if @is_book_open {
     <Book
-      on.choose={
+      on.order={
         @is_book_open = false
-        on.order(:open_job(value))
+        on.order(value)
       }
       on.close={@is_book_open = false}
     />
@@ -48,7 +58,9 @@ pub view Verdict(standing: Standing?, on.order: Order) {
         if record.is_new_best { <b>" A new best!"</b> }
       </p>
       if now.job.next() is some(next) {
-        <button class="small primary" on.click={on.order(:open_job(next))}>"Next job"</button>
+        <OrderButton class="small primary" order={:open_job(next)} on.order={on.order(value)}>
+          "Next job"
+        </OrderButton>
       }
     }
   </div>
