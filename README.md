@@ -8,6 +8,8 @@ It's written in Stet, and needs a browser that has WebGPU.
     stet test     # needs Chromium, for the tests that look at the picture
     stet prove
 
+`stet test --scripts` needs Python too.
+
 ## What you can do
 
 Point at a set, and the repairman rides his ladder to it. Press to wind him up, and let go to land the blow. Or choose a set with the arrow keys, move his fist along it with Shift and left or right, and strike with 1, 2 or 3. Z takes a blow back.
@@ -37,6 +39,8 @@ Leave him for ten seconds, or two as the shop opens, and he works alone. Moving 
 The line under the picture says which set he's at. If some of that set's own grains are in other sets, it gives how many, and names the set that has most. A tie goes to the first, as a page is read, and a grain between sets counts where it's going. A phone on its side has no room for that line.
 
 The close-up comes with a small map of the wall. Touch a set on it to go there without striking.
+
+On an upright phone from 320 pixels wide, all that's under the picture shows whole, with nothing over anything else. The figures and the line always have room for their longest, so the picture keeps its size as they're rewritten.
 
 Only the job book's bests are saved. A reload starts the shop afresh, and resets the sliders and switches.
 
@@ -149,6 +153,7 @@ Of the jobs:
 - Each job's title, par, wanted sets and starting wall, that Away match's wall does settle, and that every par can be met by keyboard. Those are in jobs/attempt.tests and playing.tests.
 - That a best outlasts a reload, that two tabs which finish together keep the better count, and that a job plays when storage is full or garbled. Each new best is saved under a key of its own, and none is removed, so no tab can write over a better one. finishing.tests also looks in the picture for the marks, the stars and his medal.
 - That the book and "Take it back" work by mouse, keyboard and touch, and that a job leaves the picture two thirds of a phone of 390 by 780.
+- That nothing under an upright phone's picture is cut or covered. layout.tests looks at four phones. site/test/phone_layout.py writes in the longest figures and lines, and measures their letters at 49 sizes, in two fonts.
 - The rest of what the page shows. app.tests reads its text, and looks in the picture for a rising newsreader, flying scraps, cabinets, shelves, shocks, the repairman, his gauge and the cat.
 
 The tests only check that the sound runs without an error. The page has only been run on Chromium's software GPU.

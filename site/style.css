@@ -218,6 +218,10 @@ canvas {
   color: var(--brass);
 }
 
+.score span {
+  white-space: nowrap;
+}
+
 .score small, .hint, .counter label {
   font-size: 0.8rem;
   color: inherit;
@@ -232,12 +236,21 @@ canvas {
   margin: 0;
 }
 
-/* It keeps to one line, or the picture above would change size as it's rewritten. */
+/* Words that are rewritten lie over an unseen copy of their longest. So in any font they have room
+   for all their lines, and the picture above doesn't change size. */
+[data-longest] {
+  display: flow-root;
+}
+
+[data-longest]::before {
+  content: attr(data-longest);
+  visibility: hidden;
+  float: left;
+  width: 100%;
+  margin-right: -100%;
+}
+
 .job {
-  min-height: 1lh;
-  overflow: hidden;
-  white-space: nowrap;
-  text-overflow: ellipsis;
   color: var(--brass);
 }
 
@@ -277,7 +290,7 @@ canvas {
   position: absolute;
   right: 0.6rem;
   display: grid;
-  grid-template: repeat(3, 1.75rem) / repeat(4, 2.1rem);
+  grid-template: repeat(3, 1.75rem) / repeat(4, min(2.1rem, 8.75vw));
   background: #1e120b;
   border: 1px solid #8a5a30;
   border-radius: 6px;
@@ -320,39 +333,30 @@ canvas {
   }
 }
 
-/* Here the ticket can need two lines, so it always has room for them. */
-@media (max-width: 800px) {
-  .job {
-    height: 2lh;
-    white-space: normal;
-  }
-}
-
-@media (max-width: 960px) {
-  .counter:has(.map) .job {
-    height: 2lh;
-    white-space: normal;
-  }
-}
-
 /* On a phone, all is packed close to spare the picture. */
 @media (max-width: 520px) {
   .counter, .counter:has(.map) {
     display: grid;
-    grid-template-columns: minmax(0, 1fr) auto;
+    grid-template: "score map" "sliders map" "switches switches" "hint hint" / minmax(0, 1fr) auto;
     gap: 0.15rem 0;
     padding: 0.3rem 0.6rem;
   }
 
   .map {
     position: static;
-    grid-area: 1 / 2 / span 2;
+    grid-area: map;
     margin-left: 0.5rem;
   }
 
   .score {
+    grid-area: score;
     width: auto;
     line-height: 1.2;
+    white-space: normal;
+  }
+
+  .score strong {
+    font-size: min(1.15rem, 5vw);
   }
 
   .score small, .sliders label, .hint {
@@ -361,11 +365,24 @@ canvas {
   }
 
   .sliders {
-    gap: 0.5rem;
+    grid-area: sliders;
+    flex-wrap: wrap;
+    gap: 0 0.5rem;
   }
 
-  .switches, .hint {
-    grid-column: 1 / -1;
+  .sliders label {
+    grid-template-columns: 1fr;
+    min-width: min-content;
+  }
+
+  .switches {
+    grid-area: switches;
+    flex-wrap: wrap;
+    gap: 0.15rem min(0.9rem, 3.5vw);
+  }
+
+  .hint {
+    grid-area: hint;
   }
 }
 
@@ -403,7 +420,7 @@ canvas {
 }
 
 /* A phone on its side has no height to spare. */
-@media (max-height: 450px) {
+@media (max-height: 450px) and (orientation: landscape) {
   .counter {
     gap: 0 1rem;
     padding-block: 0.2rem;

@@ -5,6 +5,10 @@ import ../rules/settings { Percent, Settings }
 import ../rules/sets
 import ../rules/tally { Score }
 import ./sound
+import ./ticket { longest_ticket }
+
+// A narrow phone breaks the line only between the figures.
+const longest_figures = "10,000\u{a0}home\u{a0}· 10,000\u{a0}loose\u{a0}· 10,000\u{a0}astray"
 
 // These are the shop's. A job has its own, which are locked.
 pub var sliders = Settings {}
@@ -19,9 +23,13 @@ pub view Counter(score: Score, ticket: Str, locked: Settings?, children: view(),
 
   <footer class="counter">
     <div class="score">
-      <strong role="status">"{score.whole} of {sets.count} pictures whole"</strong>
-      <small>
-        "{score.held.with_commas()} home · {score.loose.with_commas()} loose · {score.strays.with_commas()} astray"
+      <strong role="status" data-longest="10 of 12 pictures whole">
+        "{score.whole} of {sets.count} pictures whole"
+      </strong>
+      <small data-longest={longest_figures}>
+        <span>"{score.held.with_commas()} home ·"</span> " "
+        <span>"{score.loose.with_commas()} loose ·"</span> " "
+        <span>"{score.strays.with_commas()} astray"</span>
       </small>
     </div>
     <div class="hint">
@@ -31,7 +39,7 @@ pub view Counter(score: Score, ticket: Str, locked: Settings?, children: view(),
           " Or use the arrows (Shift aims) and 1, 2, 3. Z takes it back."
         </span>
       </p>
-      <p class="job">{ticket}</p>
+      <p class="job" data-longest={longest_ticket}>{ticket}</p>
     </div>
     // A slider that has the focus keeps the arrow keys for itself.
     <div

@@ -1,5 +1,6 @@
 // The repair ticket for the set that the repairman is at.
 import ../engine
+import ../programs/listings
 import ../rules/screen
 import ../rules/tally { Tally }
 import ../world { World }
@@ -9,6 +10,15 @@ pub fn ticket_in(world: World) -> Text {
   ticket = ticket_for(world.televisions[set].program.title, world.tallies[set])
   away = engine.away(world.wall, set) else return ticket
   "{ticket} {whereabouts(away.count, world.televisions[away.most_in].program.title)}"
+}
+
+// No ticket takes more room than this one.
+pub const longest_ticket: Text = longest()
+
+fn longest() -> Text {
+  titles = listings.programs().map(program => program.title)
+  title = titles.max_by(each_title => each_title.size) else panic("there are twelve programs")
+  "{ticket_for(title, Tally { strays: 30_000 })} {whereabouts(3000, title)}"
 }
 
 fn ticket_for(title: Str, tally: Tally) -> Text {
