@@ -52,6 +52,7 @@ The button "Take it back", or the key Z, undoes a slip of the hand, in the shop 
 - **It goes back one blow only.** There's then nothing to take back until another of yours lands.
 - **While a blow of yours is waiting, it only calls off the waiting blows,** and leaves the wall alone. Use it again to take back the last one that landed.
 - **Either way, he drops everything:** a press that's held, and a blow of his own that hasn't landed. He waits his usual ten seconds before he works alone. A key that's held stops repeating, so holding Z counts once.
+- **A touch of the button counts once, even while another finger is down.** If that one is holding a press, it counts as it lands. The same goes for the buttons that open a job, start it again or leave it.
 - **With nothing to take back or call off,** the button is greyed and Z does nothing, even to a press that's held. Both are ignored while the GPU is away.
 - **Only the wall goes back.** The sliders, the switches and his aim stay as you have them, and the wall stays yours, even if you call off or take back your only blow.
 - **In a job, a blow that's taken back still counts,** since it landed. A job that's done stays done.
@@ -152,6 +153,7 @@ Of the jobs:
 - That every grain is sent to the GPU once, in its color, for the screen that it's in or the air between two. pictures.tests then looks at over twenty points of each of the twelve screens, as the shop opens.
 - Each job's title, par, wanted sets and starting wall, that Away match's wall does settle, and that every par can be met by keyboard. Those are in jobs/attempt.tests and playing.tests.
 - That a best outlasts a reload, that two tabs which finish together keep the better count, and that a job plays when storage is full or garbled. Each new best is saved under a key of its own, and none is removed, so no tab can write over a better one. finishing.tests also looks in the picture for the marks, the stars and his medal.
+- That a touch counts once, wherever another finger is and whichever lifts first, in fingers.tests.
 - That the book and "Take it back" work by mouse, keyboard and touch, and that a job leaves the picture two thirds of a phone of 390 by 780.
 - That nothing under an upright phone's picture is cut or covered. layout.tests looks at four phones. site/test/phone_layout.py writes in the longest figures and lines, and measures their letters at 49 sizes, in two fonts.
 - The rest of what the page shows. app.tests reads its text, and looks in the picture for a rising newsreader, flying scraps, cabinets, shelves, shocks, the repairman, his gauge and the cat.

@@ -120,7 +120,7 @@ fn report(visit: Visit) {
 }
 
 view Page() {
-  <main class="dark" on.keydown={hear_key(event)}>
+  <main class="dark" on.keydown={hear_key(event)} on.pointerdown={presses.note_finger(event)}>
     <h1 class="sr-only">"One Good Thump"</h1>
     <Docket standing={@standing} can_take_back={@can_take_back} on.order={give(value)}/>
     <Verdict standing={@standing} on.order={give(value)}/>

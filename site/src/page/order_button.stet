@@ -1,12 +1,47 @@
-// A button that takes a blow back, or takes the repairman to another wall.
+// A button that takes a blow back, or takes the repairman to another wall. Either drops a press
+// that's held, so it has to hear a second finger, for which a browser sends no click.
 import ../controls { Order }
 import ./presses
 
+// What has become of the latest touch on the button.
+type Touch = down(finger: Int) | counted
+
 pub view OrderButton(order: Order, on.order: Order, children: view(), ...button) {
+  var touch: Touch? = none
+
   fn give(event: PointerEvent) {
     if order.is_leaving() { presses.ignore_second_click(event) }
     on.order(order)
   }
 
-  <button on.click={give(event)} ...>children()</button>
+  fn count_touch(event: PointerEvent) {
+    @touch = :counted
+    give(event)
+  }
+
+  // While a press is held, a touch counts as it lands, since the other finger may lift first.
+  fn hear_down(event: PointerEvent) {
+    @touch = if event.touch { :down(event.id) } else { none }
+    if event.touch and presses.is_held() { count_touch(event) }
+  }
+
+  fn hear_up(event: PointerEvent) {
+    if @touch == :down(event.id) and presses.is_multi_touch and presses.is_inside(event) {
+      count_touch(event)
+    }
+  }
+
+  // A key's click has no count, and isn't that touch's.
+  fn hear_click(event: PointerEvent) {
+    if @touch.take() != :counted or event.click_count == 0 { give(event) }
+  }
+
+  <button
+    on.pointerdown={hear_down(event)}
+    on.pointerup={hear_up(event)}
+    on.click={hear_click(event)}
+    ...
+  >
+    children()
+  </button>
 }

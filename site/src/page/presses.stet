@@ -7,15 +7,25 @@ const double_click_ms = 500.0
 
 var pointers = Pointers.new()
 
+// Whether a second finger has come down on the page since the last time that one came down alone.
+pub var is_multi_touch = false
+
+pub fn note_finger(down: PointerEvent) {
+  if not down.touch { return }
+  @is_multi_touch = browser.event_of(down.handle)?.as<browser.PointerEvent>()?.is_primary == false
+}
+
+pub fn is_held() -> Bool { @pointers.pressing is not none }
+
 // A press is timed by when it was made, since a busy page may not hear of it until much later.
 pub fn hear(event: PointerEvent, gesture: Gesture) -> List<Order> {
   @pointers.hear(event.id, gesture, event.time_stamp)
 }
 
-// Call this for a click that may leave the picture where its button was. Enter and Space click a
-// button too, but no second click follows them.
+// Call this for a click or a touch that may leave the picture where its button was. Enter and Space
+// click a button too, but no second click follows them.
 pub fn ignore_second_click(click: PointerEvent) {
-  if click.click_count > 0 { @pointers.ignore_until(click.time_stamp + double_click_ms) }
+  if click.click_count > 0 or click.touch { @pointers.ignore_until(click.time_stamp + double_click_ms) }
 }
 
 // While a job is opening, the page stands still and goes on showing the button that opened it.
