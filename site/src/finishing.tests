@@ -97,6 +97,29 @@ test "a job still plays when bests can't be read or saved" {
   expect tab.is_visible("This browser can't keep your bests for another visit.")
 }
 
+fn is_warned(tab: BrowserTab) -> Bool {
+  tab.click("Job book")
+  is_shown = tab.is_visible("This browser can't keep your bests for another visit.")
+  tab.click("Close")
+  is_shown
+}
+
+test "a best that couldn't be saved is saved by the next finish, though that's no better" {
+  set_time_limit(400s)
+  (key, count, stars) = each(("1", 12, "★★☆"), ("2", 7, "★★★"))
+  tab = open_shop()
+  tab.set_storage_full(true)
+  open_job(tab, news)
+  strike(tab, "2", times: 7)
+  expect verdict(tab) == ["★★★ Done in 7. A new best!", "Next job"] and is_warned(tab)
+  tab.set_storage_full(false)
+  start_again(tab)
+  strike(tab, key, times: count)
+  expect verdict(tab) == ["{stars} Done in {count}.", "Next job"] and not is_warned(tab)
+  reload(tab)
+  expect bests(tab)[0] == "7 ★★★"
+}
+
 // The sets that have a yellow label on the shelf under them.
 fn marked(tab: BrowserTab) -> List<Int> {
   look(tab)
