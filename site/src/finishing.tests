@@ -1,5 +1,6 @@
 // Finishing a job on the page, and the bests that the browser keeps.
 import test_tabs { BrowserTab, css, role, wait }
+import ./jobs/job { Job }
 import ./shop/shelves { resting_top }
 import ./visiting {
   bests, blows, color, counts, is_amber, look, open_job, open_shop, strike, verdict,
@@ -118,6 +119,57 @@ test "a best that couldn't be saved is saved by the next finish, though that's n
   expect verdict(tab) == ["{stars} Done in {count}.", "Next job"] and not is_warned(tab)
   reload(tab)
   expect bests(tab)[0] == "7 ★★★"
+}
+
+// Whether every best that the book shows is in the browser's storage.
+fn are_bests_stored(tab: BrowserTab) -> Bool {
+  shown = bests(tab)
+  Job.all.all(job => {
+    count = shown[Int(job)].cut(' ').0.to_int() else return true
+    tab.stored_file("bests/{job.name}-{count}") is not none
+  })
+}
+
+type Step = fill | make_room | do_the_news | mind_next_door | another_tab_does_better
+
+test "the book warns just when it shows a best that isn't stored, and a finish stores them all" {
+  set_time_limit(600s)
+  steps: List<Step> = each(
+    [:do_the_news, :fill, :do_the_news, :mind_next_door, :do_the_news, :make_room, :do_the_news],
+    [:fill, :do_the_news, :mind_next_door, :make_room, :another_tab_does_better, :do_the_news],
+    [:fill, :do_the_news, :make_room, :another_tab_does_better, :do_the_news],
+  )
+  tab = open_shop()
+  var has_room = true
+  for step in steps {
+    match step {
+      :fill | :make_room => {
+        has_room = step == :make_room
+        tab.set_storage_full(not has_room)
+      }
+      :do_the_news => {
+        open_job(tab, news)
+        strike(tab, "2", times: 7)
+      }
+      :mind_next_door => {
+        open_job(tab, "Mind next door")
+        for key in ["up", "right", "right"] { tab.press(key) }
+        strike(tab, "1", times: 12)
+      }
+      :another_tab_does_better => {
+        tab.store_file("bests/six_o_clock_news-6", `{"job":"six_o_clock_news","blows":6}`)
+      }
+    }
+
+    if step is :do_the_news | :mind_next_door {
+      expect not verdict(tab).is_empty() and is_warned(tab) != are_bests_stored(tab)
+      expect are_bests_stored(tab) or not has_room
+    }
+  }
+
+  shown = bests(tab)
+  reload(tab)
+  expect bests(tab) == shown
 }
 
 // The sets that have a yellow label on the shelf under them.
