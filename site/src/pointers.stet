@@ -8,7 +8,11 @@ pub type Gesture = down(Vec2) | move(Vec2) | up | cancel
 // He has one fist to wind up, so only the latest press counts. That way, one whose end is never
 // reported can't lock the others out. A press that begins before `ignores_until` is
 // `ignored` until it ends. Times are in milliseconds.
-pub type Pointers { pub readonly pressing: Int? = none, ignored: Set<Int> = Set(), ignores_until: F64 = 0 }
+pub type Pointers {
+  pub readonly pressing: Int? = none,
+  ignored: Set<Int> = Set(),
+  ignores_until: F64 = 0,
+}
 
 pub fn Pointers.new() -> Pointers { Pointers {} }
 

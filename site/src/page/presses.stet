@@ -25,7 +25,9 @@ pub fn hear(event: PointerEvent, gesture: Gesture) -> List<Order> {
 // Call this for a click or a touch that may leave the picture where its button was. Enter and Space
 // click a button too, but no second click follows them.
 pub fn ignore_second_click(click: PointerEvent) {
-  if click.click_count > 0 or click.touch { @pointers.ignore_until(click.time_stamp + double_click_ms) }
+  if click.click_count > 0 or click.touch {
+    @pointers.ignore_until(click.time_stamp + double_click_ms)
+  }
 }
 
 // While a job is opening, the page stands still and goes on showing the button that opened it.
