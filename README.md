@@ -76,7 +76,7 @@ The job book has six jobs, and you can open any of them.
 - **Each blow that lands counts one,** even if you take it back. One that's ignored or called off counts nothing.
 - **The job is done** at the first moment when its pictures are all whole, no blow is waiting and no shock is running. A press that you're still holding isn't a waiting blow. The count then stops, though you can go on striking.
 - **You get three stars** at par or under, two within one and a half times par, and otherwise one.
-- **A best is the lowest count of a finished attempt,** in any tab. Matching it isn't a new best. If the browser can't save bests or read them back, the jobs still play.
+- **A best is the lowest count of a finished attempt,** in any tab. Matching it isn't a new best. If the browser can't save bests or read them back, the jobs still play, and the book says that it can't keep them. Any later finish, even a worse one or of another job, saves every best in the book if it can, and the book then stops saying so.
 - **Opening a job, starting again or going back to the shop** drops any press that's held and any blows that are waiting, his own among them. A key that's held stops repeating. An unfinished job records nothing. Just looking in the book stops nothing.
 - **The shop stands still during a job,** and comes back as you left it. A blow of yours that he took there has made the wall yours, even if it was then dropped. He waits his usual ten seconds before he works alone again.
 
@@ -152,7 +152,7 @@ Of the jobs:
 - That after you take a blow back he lands nothing for ten seconds, and the sets stand and play as they did. slips.tests has the button and the key Z: when the button is greyed, that the page follows the wall in the next frame, that the sliders stay, and that both are ignored while the GPU is away.
 - That every grain is sent to the GPU once, in its color, for the screen that it's in or the air between two. pictures.tests then looks at over twenty points of each of the twelve screens, as the shop opens.
 - Each job's title, par, wanted sets and starting wall, that Away match's wall does settle, and that every par can be met by keyboard. Those are in jobs/attempt.tests and playing.tests.
-- That a best outlasts a reload, that two tabs which finish together keep the better count, and that a job plays when storage is full or garbled. Each new best is saved under a key of its own, and none is removed, so no tab can write over a better one. finishing.tests also looks in the picture for the marks, the stars and his medal.
+- That a best outlasts a reload, that two tabs which finish together keep the better count, that a job plays when storage is full or garbled, and that the next finish saves what full storage couldn't. Storage that's blocked and then allowed was only tried by hand. Each new best is saved under a key of its own, and none is removed, so no tab can write over a better one. finishing.tests also looks in the picture for the marks, the stars and his medal.
 - That a touch counts once, wherever another finger is and whichever lifts first, in fingers.tests.
 - That the book and "Take it back" work by mouse, keyboard and touch, and that a job leaves the picture two thirds of a phone of 390 by 780.
 - That nothing under an upright phone's picture is cut or covered. layout.tests looks at four phones. site/test/phone_layout.py writes in the longest figures and lines, and measures their letters at 49 sizes, in two fonts.

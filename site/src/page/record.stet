@@ -8,11 +8,24 @@ live saved = storage.records<Finish>("bests", shows_notice: false)
 // Whether the latest job to be done was a new best.
 pub var is_new_best = false
 
-pub live is_unsaved = @saved.has_failed or @saved.is_unavailable
+// Storage that was refused as the page opened stays `is_unavailable`, even once it has saved a
+// best.
+live has_saved_all = @saved.is_saved and not @saved.all.is_empty()
+pub live is_unsaved = @saved.has_failed or (@saved.is_unavailable and not @has_saved_all)
 
 pub fn best(job: Job) -> Int? { best_of(@saved.all.values(), job) }
 
 pub fn enter(finish: Finish) {
+  if not @saved.is_saved { save_bests_again() }
   @is_new_best = finish.beats(@saved.all.values())
   if @is_new_best { @saved.set(finish.key(), finish) }
+}
+
+// A save that has failed isn't tried again by itself.
+fn save_bests_again() {
+  for job in Job.all {
+    blows = best(job) else continue
+    finish = Finish { job, blows }
+    @saved.set(finish.key(), finish)
+  }
 }
