@@ -1,5 +1,5 @@
 // Playing the jobs on the page, and moving between them and the shop.
-import test_tabs { BrowserTab, css, role, wait }
+import test_tabs { BrowserTab, becomes_true, css, role, wait }
 import ./visiting { bests, blows, counts, hold, open_job, open_shop, point_at, touch }
 
 with test_tabs
@@ -86,6 +86,23 @@ test "a job locks the sliders and he stays idle in it, while the shop stands sti
   }
 
   expect levels(tab) == ["80", "50", "50"] and not tab.is_disabled("Gravity")
+}
+
+test "he waits ten seconds after a job in which Works alone was switched on" {
+  set_time_limit(180s)
+  tab = open_shop()
+  for (flips, settling) in [(1, 100ms), (2, 4s)] {
+    open_job(tab, "Neighbors")
+    for _ in 0..flips { tab.click("Works alone") }
+    tab.click("Back to the shop")
+
+    // The second time, his last blow's grains are still to come down.
+    wait(settling)
+    before = counts(tab)
+    expect tab.is_checked("Works alone") and (flips == 2 or before[0] == 5315)
+    wait(10s - settling)
+    expect counts(tab) == before and becomes_true(5s, () => counts(tab) != before)
+  }
 }
 
 test "Away match starts with the football's grains in its neighbors" {
