@@ -38,6 +38,9 @@ pub fn Visit.obey(edit self, order: Order) {
     else => @attempt?.standing == old @attempt?.standing
   }
 
+  // Whatever was done in a job, his ten seconds in the shop are all still to come.
+  claim if order is :back_to_shop { @shop.is_idle_for(600) }
+
   // Only a move, or taking back, makes him forget a blow.
   spec was = (old self).world()
   claim if not order.is_leaving() and order is not :take_back {

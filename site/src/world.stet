@@ -235,6 +235,10 @@ pub fn World.tick(edit self, settings: Settings) -> ignorable Blow? {
     }
   }
 
+  // He lands nothing while he's waiting for a person, and that wait goes down by a tick at most.
+  spec wait = old @rounds.wait_ticks
+  claim if wait > 0 and (old self).is_idle_for(wait) { result is none and @is_idle_for(wait - 1) }
+
   // The close-up never leaves the set that he's aimed at.
   claim if old @watched == @repairman.target.set { @watched == old @watched }
 
@@ -262,6 +266,11 @@ pub fn World.tick(edit self, settings: Settings) -> ignorable Blow? {
   before = replace(edit @tallies, engine.tallies(@wall))
   @take_stock(before)
   landing
+}
+
+// Whether he has no blow in hand, and at least this many ticks to wait before he plans one.
+pub spec fn World.is_idle_for(self, ticks: Int) -> Bool {
+  @repairman.blows.is_empty() and @rounds.planned is none and @rounds.wait_ticks >= ticks
 }
 
 // Whether the blows that were waiting still are, in the same order, and ahead of any new ones.
