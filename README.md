@@ -78,7 +78,7 @@ The job book has six jobs, and you can open any of them.
 - **You get three stars** at par or under, two within one and a half times par, and otherwise one.
 - **A best is the lowest count of a finished attempt,** in any tab. Matching it isn't a new best. If the browser can't save bests or read them back, the jobs still play, and the book says that it can't keep them. Any later finish, even a worse one or of another job, saves every best in the book if it can, and the book then stops saying so.
 - **Opening a job, starting again or going back to the shop** drops any press that's held and any blows that are waiting, his own among them. A key that's held stops repeating. An unfinished job records nothing. Just looking in the book stops nothing.
-- **The shop stands still during a job,** and comes back as you left it. A blow of yours that he took there has made the wall yours, even if it was then dropped. He waits his usual ten seconds before he works alone again.
+- **The shop stands still during a job,** and comes back as you left it. A blow of yours that he took there has made the wall yours, even if it was then dropped. He waits his usual ten seconds from when you come back, whatever you did with the switch in the job.
 
 ## The rules
 
@@ -122,6 +122,7 @@ Of the jobs:
 - **A job is done as soon as** each wanted set holds all its grains, no blow is waiting and no shock is running. Which sets each job wants is only tested.
 - **A job's wall always runs with its locked sliders.**
 - **Nothing done in a job changes the shop's wall,** whose it is, or the blow that you can take back there. No blow or press is left waiting in the shop.
+- **He comes back to the shop with all 600 ticks of his wait to go,** whatever was done in the job. Left alone, he lands nothing until they've run out. That he then sets to work is only tested.
 - **Nothing done before an attempt changes how it starts.** Opening a job gives the same wall and repairman each time.
 - **Patient tapping finishes every job.** One proof says that it brings every grain home, and another that such a wall finishes any job once no blow or shock is left. A test puts the two together for each job.
 - **A best is the lowest count among the saved finishes,** so another finish never makes it worse. A finish is a new best just when it's lower than all the others of its job. Saving them is only tested.

@@ -54,8 +54,9 @@ pub fn Visit.obey(edit self, order: Order) {
     identical(@world().wall, was.wall) and identical(@world().snapshot, was.snapshot)
   }
 
-  // The switch for working alone is the shop's, wherever it's flipped.
-  if edit @attempt is some(attempt) and order is not :work_alone(_) {
+  // The switch for working alone is the shop's, wherever it's flipped. That cuts his wait short, so
+  // the shop also has to hear of his coming back, which starts it again.
+  if edit @attempt is some(attempt) and order is not :work_alone(_) | :back_to_shop {
     attempt.obey(order)
   } else {
     @shop.obey(order)
