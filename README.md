@@ -52,7 +52,7 @@ The button "Take it back", or the key Z, undoes a slip of the hand, in the shop 
 - **It goes back one blow only.** There's then nothing to take back until another of yours lands.
 - **While a blow of yours is waiting, it only calls off the waiting blows,** and leaves the wall alone. Use it again to take back the last one that landed.
 - **Either way, he drops everything:** a press that's held, and a blow of his own that hasn't landed. He waits his usual ten seconds before he works alone. A key that's held stops repeating, so holding Z counts once.
-- **A touch of the button counts once, even while another finger is down.** If that one is holding a press, it counts as it lands. The same goes for the buttons that open a job, start it again or leave it.
+- **A touch of the button counts once, even while another finger is down.** While a press is held, it counts as soon as the finger lands. The same goes for the buttons that open a job, start it again or leave it.
 - **With nothing to take back or call off,** the button is greyed and Z does nothing, even to a press that's held. Both are ignored while the GPU is away.
 - **Only the wall goes back.** The sliders, the switches and his aim stay as you have them, and the wall stays yours, even if you call off or take back your only blow.
 - **In a job, a blow that's taken back still counts,** since it landed. A job that's done stays done.
@@ -76,9 +76,16 @@ The job book has six jobs, and you can open any of them.
 - **Each blow that lands counts one,** even if you take it back. One that's ignored or called off counts nothing.
 - **The job is done** at the first moment when its pictures are all whole, no blow is waiting and no shock is running. A press that you're still holding isn't a waiting blow. The count then stops, though you can go on striking.
 - **You get three stars** at par or under, two within one and a half times par, and otherwise one.
-- **A best is the lowest count of a finished attempt,** in any tab. Matching it isn't a new best. If the browser can't save bests or read them back, the jobs still play, and the book says that it can't keep them. Any later finish, even a worse one or of another job, saves every best in the book if it can, and the book then stops saying so.
+- **A best is the lowest count of a finished attempt,** in any tab. Matching it isn't a new best. If the browser can't save bests or read them back, the jobs still play, and the book says that it can't keep them. Once the browser can save, any finish saves every best in the book, even if it's no better, and the warning goes.
 - **Opening a job, starting again or going back to the shop** drops any press that's held and any blows that are waiting, his own among them. A key that's held stops repeating. An unfinished job records nothing. Just looking in the book stops nothing.
 - **The shop stands still during a job,** and comes back as you left it. A blow of yours that he took there has made the wall yours, even if it was then dropped. He waits his usual ten seconds from when you come back, whatever you did with the switch in the job.
+
+## Limits
+
+- A near miss of a button strikes the wall.
+- Z needs a key that types a Latin z.
+- A click can be lighter than the key 1.
+- A phone on its side leaves a job little room.
 
 ## The rules
 
@@ -130,7 +137,7 @@ Of the jobs:
 
 ### Where the proofs stop
 
-- **Getting what you do to the repairman is only tested.** That covers whether a key, a press or a button reaches him just once, in the shop or in a job, and with the aim and strength that you chose. It covers timing a press, and calling off, too. REVIEWS.md has cases where the controls go wrong.
+- **Getting what you do to the repairman is only tested.** That covers whether a key, a press or a button reaches him just once, in the shop or in a job, and with the aim and strength that you chose. It covers timing a press, and calling off, too.
 - His ride isn't proved, so it's only tested that a waiting blow does land, and how soon.
 - Nothing about the picture or the page's text is proved, including how the counts and stars are shown.
 - The proofs say that a farther jolt is weaker, and not how many grains it frees, which is partly luck, or how high they leap. The struck set's grains leap higher than a neighbor's do for the same jolt.

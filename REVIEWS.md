@@ -1,5 +1,7 @@
 # Reviews
 
+All five bugs below have been fixed, and so has the map that covered the figures. The owner has decided that the other questions stay as they are. README.md says what holds today.
+
 ## 2027-01-08, at f38bd65
 
 Three bugs, all in the controls. I found nothing wrong with the grains, the counts or the bests.

@@ -6,8 +6,8 @@ import ./controls { Order }
 pub type Gesture = down(Vec2) | move(Vec2) | up | cancel
 
 // He has one fist to wind up, so only the latest press counts. That way, one whose end is never
-// reported can't lock the others out. A press that begins before `ignores_until` is
-// `ignored` until it ends. Times are in milliseconds.
+// reported can't lock the others out. A press that begins before `ignores_until` is `ignored`
+// until it ends. Times are in milliseconds.
 pub type Pointers {
   pub readonly pressing: Int? = none,
   ignored: Set<Int> = Set(),
