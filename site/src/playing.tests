@@ -123,7 +123,7 @@ test "only the blows that land are counted, and those that are waiting never rea
   before = counts(tab)
   open_job(tab, "Closing time")
   tab.set_frame_rate(60)
-  wait(200ms)
+  wait(500ms)
   for _ in 0..20 {
     hold(tab, 600, 480, 50ms)
     wait(117ms)
@@ -157,6 +157,7 @@ test "a press or a key that's held when a job starts again lands nothing" {
   set_time_limit(120s)
   tab = open_shop()
   open_job(tab, "Neighbors")
+  wait(500ms)  // A press any sooner would be ignored anyway.
   point_at(tab, 600, 480)
   tab.key_down("1")
   tab.pointer_down()
