@@ -4,8 +4,8 @@ import ./rules/screen { Point }
 import ./rules/settings { Settings }
 import ./shop/spray { pane_of }
 import ./shop/television { Television }
-import ./visiting { color, is_dark, look, open_shop }
 import ./world { World }
+import ./test_helpers/tabs { color, is_dark, look, open_shop }
 
 // The set whose screen shows a point of the texture, and where in that screen the point is.
 fn shown_at(x: Int, y: Int) -> (Int, Point) {

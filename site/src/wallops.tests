@@ -5,8 +5,8 @@ import ./rules/grain { Grain }
 import ./rules/settings { Percent, Settings }
 import ./rules/tally { Score, score_of }
 import ./shop/spray { pane_of }
-import ./visiting { counts, open_shop }
 import ./world { World }
+import ./test_helpers/tabs { counts, look, open_shop }
 
 // The key 3 is pressed thirty times, once every 20 ticks. `look` sees the shop after each tick.
 fn run_wallops(springiness: Percent, ticks: Int, look: fn(World)) -> Score {

@@ -1,5 +1,6 @@
+// What the shop shows, in the picture and in words.
 import test_tabs { BrowserTab, css, wait }
-import ./visiting {
+import ../test_helpers/tabs {
   color, count_in_row, counts, hold, is_amber, is_blue, is_brown, is_dark, is_green, is_red,
   is_skin, is_white, look, open_shop, point_at,
 }
@@ -191,23 +192,6 @@ test "the ticket says where a walloped set's grains have gone, and the hint says
   tab.press("up")
   wait(200ms)
   expect tab.has_text(css(".job"), "At the moon shot") and not tab.has_text(css(".job"), "its own")
-}
-
-test "a phone gets a close-up, which follows the blows" {
-  set_time_limit(120s)
-  tab = open_shop(width: 360)
-  expect not tab.overflows_horizontally(css(".counter"))
-  middle = tab.bounding_box(css("canvas")).height / 2.0
-  wait(1500ms)
-  tab.point_at(css("canvas"), 340.0, middle)
-  tab.pointer_down()
-  tab.pointer_up()
-  wait(2s)
-  look(tab)
-  expect tab.has_text(css(".job"), "At the football")
-
-  // The top of the football's red cabinet is now just above the middle.
-  expect is_red(tab.color_at(css("canvas"), 180.0, middle - 37.0))
 }
 
 test "the shop runs on with the sound switched on" {

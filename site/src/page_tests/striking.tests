@@ -1,10 +1,10 @@
 // Which blow each key, click and touch lands. The same blows always leave the same grains at home,
 // so these tests compare the page's counts with those of a wall that's struck directly.
 import test_tabs { becomes_true, css, wait }
-import ./rules/settings { Settings }
-import ./rules/shock { Blow }
-import ./visiting { color, counts, hold, is_amber, look, open_shop, point_at, touch }
-import ./world { World }
+import ../rules/settings { Settings }
+import ../rules/shock { Blow }
+import ../world { World }
+import ../test_helpers/tabs { color, counts, hold, is_amber, look, open_shop, point_at, touch }
 
 with test_tabs
 

@@ -1,10 +1,10 @@
 // A second click or touch that was meant for a button, and finds the picture in its place.
 import test_tabs { BoundingBox, BrowserTab, css, wait }
-import ./visiting { blows, counts, hold, open_job, open_on_phone, open_shop, strike, verdict }
+import ../test_helpers/tabs {
+  blows, counts, hold, news_job, open_job, open_on_phone, open_shop, strike, verdict,
+}
 
 with test_tabs
-
-const news = "The six o'clock news"
 
 // A mouse on a laptop, or a finger on a phone.
 data Hand { tab: BrowserTab, is_finger: Bool }
@@ -80,7 +80,7 @@ test "a key strikes as soon as a job is open, and a double click on Next job doe
   set_time_limit(240s)
   hand = Hand(false)
   tab = hand.tab
-  for target in ["Job book", news] { tab.click(target) }
+  for target in ["Job book", news_job] { tab.click(target) }
   strike(tab, "2")
   expect blows(tab) == "1 blow · par 8"
   strike(tab, "2", times: 6)
@@ -131,7 +131,7 @@ fn Hand.go_to(self, screen: Screen) {
   if screen is :shop | :book_in_shop {
     if @tab.is_visible("Back to the shop") { @tab.press_in("Back to the shop", "enter") }
   } else {
-    for target in ["Job book", news] { @tab.press_in(target, "enter") }
+    for target in ["Job book", news_job] { @tab.press_in(target, "enter") }
   }
 
   if screen is :finished_job { strike(@tab, "2", times: 7) }

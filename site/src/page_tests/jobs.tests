@@ -1,6 +1,6 @@
-// Playing the jobs on the page, and moving between them and the shop.
+// Playing the jobs on the page, and going between them and the shop.
 import test_tabs { BrowserTab, becomes_true, css, role, wait }
-import ./visiting { bests, blows, counts, hold, open_job, open_shop, point_at, touch }
+import ../test_helpers/tabs { bests, blows, counts, hold, open_job, open_shop, point_at, touch }
 
 with test_tabs
 

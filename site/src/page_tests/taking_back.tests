@@ -1,6 +1,6 @@
 // The button "Take it back" and the key Z, on the page.
 import test_tabs { BrowserTab, becomes_true, css, wait }
-import ./visiting {
+import ../test_helpers/tabs {
   blows, color, count_in_row, counts, is_green, is_red, look, open_job, open_shop, point_at, strike,
 }
 

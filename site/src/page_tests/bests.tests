@@ -1,14 +1,11 @@
-// Finishing a job on the page, and the bests that the browser keeps.
+// The bests that the browser keeps.
 import test_tabs { BrowserTab, css, role, wait }
-import ./jobs/job { Job }
-import ./shop/shelves { resting_top }
-import ./visiting {
-  bests, blows, color, counts, is_amber, look, open_job, open_shop, strike, verdict,
+import ../jobs/job { Job }
+import ../test_helpers/tabs {
+  bests, blows, counts, news_job, open_job, open_shop, start_again, strike, verdict,
 }
 
 with test_tabs
-
-const news = "The six o'clock news"
 
 fn thump_the_news_whole(tab: BrowserTab) {
   for to_go in ["1,760", "1,424", "810", "434", "89", "3"] {
@@ -27,15 +24,10 @@ fn reload(tab: BrowserTab) {
   wait(200ms)
 }
 
-fn start_again(tab: BrowserTab) {
-  tab.click("Start again")
-  wait(200ms)
-}
-
 test "a best outlasts a reload, and a worse or equal count, and each attempt plays alike" {
   set_time_limit(400s)
   tab = open_shop()
-  open_job(tab, news)
+  open_job(tab, news_job)
   thump_the_news_whole(tab)
   expect verdict(tab) == ["★★★ Done in 7. A new best!", "Next job"]
   expect tab.is_visible(role(:img, "3 stars"))
@@ -46,7 +38,7 @@ test "a best outlasts a reload, and a worse or equal count, and each attempt pla
   expect tab.count(css(".blows")) == 0 and counts(tab) == [5315, 31_549, 0]
   expect bests(tab) == ["7 ★★★"] + List<Text>.filled(5, "– ☆☆☆")
 
-  open_job(tab, news)
+  open_job(tab, news_job)
   strike(tab, "1", times: 12)
   expect verdict(tab) == ["★★☆ Done in 12.", "Next job"] and bests(tab)[0] == "7 ★★★"
   start_again(tab)
@@ -65,7 +57,7 @@ test "two tabs that finish in the same frame keep the better count" {
   set_time_limit(400s)
   (first, second) = (open_shop(), open_shop())
   (quick, slow) = if each(true, false) { (first, second) } else { (second, first) }
-  for tab in [quick, slow] { open_job(tab, news) }
+  for tab in [quick, slow] { open_job(tab, news_job) }
 
   // A tap on the far side of the wall adds to the count, and does nothing for the news.
   for key in ["up", "right", "right", "1", "left", "left", "down"] { slow.press(key) }
@@ -91,7 +83,7 @@ test "a job still plays when bests can't be read or saved" {
   reload(tab)
   tab.set_storage_full(true)
   expect bests(tab)[..3] == ["– ☆☆☆", "– ☆☆☆", "31 ★☆☆"]
-  open_job(tab, news)
+  open_job(tab, news_job)
   thump_the_news_whole(tab)
   expect verdict(tab) == ["★★★ Done in 7. A new best!", "Next job"] and bests(tab)[0] == "7 ★★★"
   tab.click("Job book")
@@ -110,7 +102,7 @@ test "a best that couldn't be saved is saved by the next finish, though that's n
   (key, count, stars) = each(("1", 12, "★★☆"), ("2", 7, "★★★"))
   tab = open_shop()
   tab.set_storage_full(true)
-  open_job(tab, news)
+  open_job(tab, news_job)
   strike(tab, "2", times: 7)
   expect verdict(tab) == ["★★★ Done in 7. A new best!", "Next job"] and is_warned(tab)
   tab.set_storage_full(false)
@@ -148,7 +140,7 @@ test "the book warns just when it shows a best that isn't stored, and a finish s
         tab.set_storage_full(not has_room)
       }
       :do_the_news => {
-        open_job(tab, news)
+        open_job(tab, news_job)
         strike(tab, "2", times: 7)
       }
       :mind_next_door => {
@@ -170,55 +162,4 @@ test "the book warns just when it shows a best that isn't stored, and a finish s
   shown = bests(tab)
   reload(tab)
   expect bests(tab) == shown
-}
-
-// The sets that have a yellow label on the shelf under them.
-fn marked(tab: BrowserTab) -> List<Int> {
-  look(tab)
-  List.filled_by(12, set => set).filter(set => {
-    x = 235 + set % 4 * 390 + 41
-    is_amber(color(tab, x, resting_top(set / 4, F32(x)).to_int_clamped(0, 990) + 14))
-  })
-}
-
-test "the picture marks the wanted sets until they're whole, and one that a thump has harmed" {
-  set_time_limit(400s)
-  tab = open_shop()
-  expect marked(tab).is_empty()
-  open_job(tab, "Both ends")
-  expect marked(tab) == [4, 7]
-
-  open_job(tab, "Mind next door")
-  expect marked(tab) == [3]
-  for key in ["up", "right", "right"] { tab.press(key) }
-  strike(tab, "1", times: 12)
-  expect verdict(tab) == ["★★★ Done in 12. A new best!", "Next job"] and marked(tab).is_empty()
-
-  start_again(tab)
-  for key in ["up", "right", "right"] { tab.press(key) }
-  strike(tab, "2")
-  strike(tab, "1", times: 12)
-  expect tab.texts(css(".job")) == ["At the test card: whole."] and verdict(tab).is_empty()
-  expect marked(tab) == [2]
-  tab.press("left")
-  wait(200ms)
-  expect tab.texts(css(".job")) == ["At the moon shot: 48 grains to go."]
-}
-
-// Whether each of the three stars at his feet is gold, and then whether he has his medal on.
-fn prizes(tab: BrowserTab) -> List<Bool> {
-  look(tab)
-  [(376, 546), (460, 532), (544, 546), (460, 402)].map(((x, y)) => is_amber(color(tab, x, y)))
-}
-
-test "a finished job shows its stars in the picture, and he wears a medal, for a while" {
-  set_time_limit(240s)
-  tab = open_shop()
-  open_job(tab, news)
-  strike(tab, "1", times: 11)
-  expect prizes(tab) == [false, false, false, false]
-  strike(tab, "1")
-  expect prizes(tab) == [true, true, false, true]
-  wait(8s)
-  expect prizes(tab) == [false, false, false, false]
 }

@@ -84,8 +84,15 @@ pub fn counts(tab: BrowserTab) -> List<Int> {
     .filter_map(word => word.to_int())
 }
 
+pub const news_job = "The six o'clock news"
+
 pub fn open_job(tab: BrowserTab, title: Str) {
   for target in ["Job book", title] { tab.click(target) }
+  wait(200ms)
+}
+
+pub fn start_again(tab: BrowserTab) {
+  tab.click("Start again")
   wait(200ms)
 }
 
