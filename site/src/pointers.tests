@@ -4,6 +4,7 @@ import ./rules/dice { Dice }
 import ./rules/settings { Settings }
 import ./rules/shock { Blow }
 import ./world { World }
+import ./test_helpers/places { place_on }
 
 data Press { pointer: Int, set: Int, ticks: Int = 0 }
 
@@ -32,7 +33,7 @@ test "a blow lands just when the latest press ends, where it is, and as hard as 
   world.obey(:work_alone(false))
   for _ in 0..600 {
     (pointer, set, is_paused) = (dice.between(1, 2), dice.between(0, 11), dice.chance(20))
-    place = vec2(F32(235 + set % 4 * 390), F32(200 + set / 4 * 280))
+    place = place_on(set)
     gestures: List<Gesture> = [
       :down(place),
       :down(place),

@@ -2,6 +2,7 @@ import shading { vec2 }
 import ../controls { target_at }
 import ../repairman/repairman { Target }
 import ../world { World }
+import ../test_helpers/places { place_on }
 
 // Every place that some run of keys aims him at, from the middle of the news.
 fn reached_by_keys() -> List<Target> {
@@ -10,7 +11,7 @@ fn reached_by_keys() -> List<Target> {
   while done < reached.size {
     Target { set, offset } = reached[done]
     for command in commands {
-      world.obey(:point(vec2(F32(235 + set % 4 * 390 + offset), F32(200 + set / 4 * 280))))
+      world.obey(:point(place_on(set, offset: offset)))
       world.obey(command.id)
       if not reached.has(world.repairman.target) { reached.push(world.repairman.target) }
     }

@@ -2,7 +2,7 @@
 import test_tabs { BrowserTab, css, role, wait }
 import ../jobs/job { Job }
 import ../test_helpers/tabs {
-  bests, blows, counts, news_job, open_job, open_shop, start_again, strike, verdict,
+  bests, blows, counts, news_job, open_job, open_shop, reload, start_again, strike, ticket, verdict,
 }
 
 with test_tabs
@@ -10,18 +10,12 @@ with test_tabs
 fn thump_the_news_whole(tab: BrowserTab) {
   for to_go in ["1,760", "1,424", "810", "434", "89", "3"] {
     strike(tab, "2")
-    expect tab.texts(css(".job")) == ["At the news: {to_go} grains to go."]
+    expect ticket(tab) == "At the news: {to_go} grains to go."
     expect verdict(tab).is_empty()
   }
 
   strike(tab, "2")
-  expect tab.texts(css(".job")) == ["At the news: whole."] and blows(tab) == "7 blows · par 8"
-}
-
-fn reload(tab: BrowserTab) {
-  tab.reload()
-  tab.set_gpu_drawing(false)
-  wait(200ms)
+  expect ticket(tab) == "At the news: whole." and blows(tab) == "7 blows · par 8"
 }
 
 test "a best outlasts a reload, and a worse or equal count, and each attempt plays alike" {

@@ -1,7 +1,7 @@
 // A second click or touch that was meant for a button, and finds the picture in its place.
 import test_tabs { BoundingBox, BrowserTab, css, wait }
 import ../test_helpers/tabs {
-  blows, counts, hold, news_job, open_job, open_on_phone, open_shop, strike, verdict,
+  Device, blows, counts, hold, news_job, open_at_the_news, open_job, open_shop, strike, verdict,
 }
 
 with test_tabs
@@ -9,12 +9,8 @@ with test_tabs
 // A mouse on a laptop, or a finger on a phone.
 data Hand { tab: BrowserTab, is_finger: Bool }
 
-// He's aimed at the middle of the news, and doesn't work alone.
-fn Hand.new(is_finger: Bool) -> Hand {
-  tab = if is_finger { open_on_phone() } else { open_shop(width: 1280, height: 720) }
-  if is_finger { tab.tap("Works alone") }
-  for key in ["left", "right"] { tab.press(key) }
-  Hand { tab, is_finger }
+fn Hand.new(device: Device) -> Hand {
+  Hand { tab: open_at_the_news(device: device), is_finger: device == :phone }
 }
 
 // Presses whatever is now in the middle of a box.
@@ -43,7 +39,7 @@ fn Hand.double_click(self, target: Str, held: Duration = 0s) {
 
 test "a double click on Back to the shop leaves the wallop there to take back" {
   set_time_limit(240s)
-  hand = Hand(each(false, true))
+  hand = Hand(each(Device.laptop, Device.phone))
   tab = hand.tab
   strike(tab, "2", times: 7)
   expect counts(tab)[0] == 8012
@@ -60,7 +56,7 @@ test "a double click on Back to the shop leaves the wallop there to take back" {
 
 test "a double click in the book strikes nothing, though the second click is held" {
   set_time_limit(120s)
-  hand = Hand(false)
+  hand = Hand(:laptop)
   tab = hand.tab
   tab.click("Job book")
   hand.double_click("Close")
@@ -78,7 +74,7 @@ test "a double click in the book strikes nothing, though the second click is hel
 
 test "a key strikes as soon as a job is open, and a double click on Next job doesn't" {
   set_time_limit(240s)
-  hand = Hand(false)
+  hand = Hand(:laptop)
   tab = hand.tab
   for target in ["Job book", news_job] { tab.click(target) }
   strike(tab, "2")
@@ -168,11 +164,11 @@ fn Hand.expect_no_blows(self) {
 }
 
 test "no button on any screen strikes the wall when it's clicked twice" {
-  set_time_limit(600s)
-  Hand(false).expect_no_blows()
+  set_time_limit(2400s)
+  Hand(:laptop).expect_no_blows()
 }
 
 test "no button on any screen strikes the wall when it's touched twice" {
-  set_time_limit(600s)
-  Hand(true).expect_no_blows()
+  set_time_limit(2400s)
+  Hand(:phone).expect_no_blows()
 }

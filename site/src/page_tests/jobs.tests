@@ -1,6 +1,8 @@
 // Playing the jobs on the page, and going between them and the shop.
 import test_tabs { BrowserTab, becomes_true, css, role, wait }
-import ../test_helpers/tabs { bests, blows, counts, hold, open_job, open_shop, point_at, touch }
+import ../test_helpers/tabs {
+  bests, blows, counts, hold, open_job, open_shop, point_at, ticket, touch,
+}
 
 with test_tabs
 
@@ -27,7 +29,7 @@ test "the book lists the six jobs, and each opens with its own docket" {
     open_job(tab, title)
     expect tab.texts(css(".docket h2, .docket p"))
       == ["{title}", "To be whole: {goal}", "0 blows · par {par}"]
-    expect tab.has_text(css(".job"), "At the news")
+    expect ticket(tab).contains("At the news")
   }
 }
 
@@ -112,9 +114,8 @@ test "Away match starts with the football's grains in its neighbors" {
   expect counts(tab) == [29_134, 5478, 2252] and blows(tab) == "0 blows · par 20"
   tab.press("right")
   wait(200ms)
-  expect tab.texts(css(".job")) == [
-    "At the football: 1,362 grains to go. 1,362 of its own are in other sets, and the news has most.",
-  ]
+  expect ticket(tab)
+    == "At the football: 1,362 grains to go. 1,362 of its own are in other sets, and the news has most."
 }
 
 test "only the blows that land are counted, and those that are waiting never reach the shop" {

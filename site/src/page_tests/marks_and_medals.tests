@@ -2,8 +2,9 @@
 import test_tabs { BrowserTab, css, wait }
 import ../shop/shelves { resting_top }
 import ../test_helpers/tabs {
-  color, is_amber, look, news_job, open_job, open_shop, start_again, strike, verdict,
+  color, is_amber, look, news_job, open_job, open_shop, start_again, strike, ticket, verdict,
 }
+import ../test_helpers/places { middle_of_set }
 
 with test_tabs
 
@@ -11,7 +12,7 @@ with test_tabs
 fn marked(tab: BrowserTab) -> List<Int> {
   look(tab)
   List.filled_by(12, set => set).filter(set => {
-    x = 235 + set % 4 * 390 + 41
+    x = middle_of_set(set).0 + 41
     is_amber(color(tab, x, resting_top(set / 4, F32(x)).to_int_clamped(0, 990) + 14))
   })
 }
@@ -33,11 +34,11 @@ test "the picture marks the wanted sets until they're whole, and one that a thum
   for key in ["up", "right", "right"] { tab.press(key) }
   strike(tab, "2")
   strike(tab, "1", times: 12)
-  expect tab.texts(css(".job")) == ["At the test card: whole."] and verdict(tab).is_empty()
+  expect ticket(tab) == "At the test card: whole." and verdict(tab).is_empty()
   expect marked(tab) == [2]
   tab.press("left")
   wait(200ms)
-  expect tab.texts(css(".job")) == ["At the moon shot: 48 grains to go."]
+  expect ticket(tab) == "At the moon shot: 48 grains to go."
 }
 
 // Whether each of the three stars at his feet is gold, and then whether he has his medal on.

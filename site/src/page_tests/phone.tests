@@ -2,7 +2,8 @@
 import test_tabs { BrowserTab, css, wait }
 import ../programs/listings
 import ../test_helpers/tabs {
-  blows, counts, is_amber, is_red, look, news_job, open_job, open_on_phone, open_shop, strike,
+  blows, counts, is_amber, is_red, look, news_job, open_at_the_news, open_job, open_on_phone,
+  open_shop, strike, ticket,
 }
 
 with test_tabs
@@ -20,7 +21,7 @@ test "a phone gets a close-up, which follows the blows" {
   tab.pointer_up()
   wait(2s)
   look(tab)
-  expect tab.has_text(css(".job"), "At the football")
+  expect ticket(tab).contains("At the football")
 
   // The top of the football's red cabinet is now just above the middle.
   expect is_red(tab.color_at(css("canvas"), 180.0, middle - 37.0))
@@ -49,7 +50,7 @@ test "by touch, both ends are brought into view with no blow, and the picture ke
   for (title, x) in [("the cartoon", 163.0), ("the cooking show", 227.0)] {
     tab.tap("Go to {title}")
     wait(2s)
-    expect tab.has_text(css(".job"), "At {title}:") and is_label_at(tab, x)
+    expect ticket(tab).contains("At {title}:") and is_label_at(tab, x)
     expect tab.name_of(css(".map .marked[aria-current=true]")) == "Go to {title}"
   }
 
@@ -70,7 +71,7 @@ test "the map takes him to each set in the shop, and strikes none" {
   for title in titles {
     tab.tap("Go to {title}")
     wait(500ms)
-    expect tab.has_text(css(".job"), "At {title}:")
+    expect ticket(tab).contains("At {title}:")
   }
 
   expect counts(tab) == [5315, 31_549, 0]
@@ -120,7 +121,7 @@ test "by touch, a tap is taken back, and the button leaves a job's picture its r
   wait(1500ms)
   tab.tap(css("canvas"))
   wait(2s)
-  expect tab.has_text(css(".job"), "At the news:") and counts(tab)[0] > 5315
+  expect ticket(tab).contains("At the news:") and counts(tab)[0] > 5315
   tab.tap(button)
   wait(100ms)
   expect counts(tab)[0] == 5315
@@ -135,20 +136,12 @@ test "by touch, a tap is taken back, and the button leaves a job's picture its r
   expect box.x + box.width <= 390.0 and box.y >= 0.0 and box.height >= 36.0
 }
 
-fn phone_at_the_news() -> BrowserTab {
-  tab = open_on_phone()
-  tab.tap("Works alone")
-  for key in ["left", "right"] { tab.press(key) }
-  wait(1500ms)
-  tab
-}
-
 fn hold_the_news(tab: BrowserTab) { tab.finger_down(css("canvas"), 195.0, 308.0) }
 
 // While another finger is down, a browser sends no click for a touch.
 test "a second finger takes back a tap and drops the press, whichever finger lifts first" {
   set_time_limit(240s)
-  tab = phone_at_the_news()
+  tab = open_at_the_news(device: :phone)
   for fingers in [[2, 1], [1, 2]] {
     hold_the_news(tab)
     tab.finger_up()
@@ -169,7 +162,7 @@ test "a second finger takes back a tap and drops the press, whichever finger lif
 
 test "one touch calls off three wallops, and doesn't go on to take back the thump" {
   set_time_limit(120s)
-  tab = phone_at_the_news()
+  tab = open_at_the_news(device: :phone)
   strike(tab, "2")
   for _ in 0..3 { tab.press("3") }
   tab.tap(button)
@@ -183,7 +176,7 @@ type Step = touch | lift | rest | leave
 // Wallops land if the touch doesn't count, and the thump goes if it counts twice.
 test "a touch counts once, wherever another finger rests, and whenever it comes and goes" {
   set_time_limit(240s)
-  tab = phone_at_the_news()
+  tab = open_at_the_news(device: :phone)
   strike(tab, "2")
   runs: List<List<Step>> = [
     [:rest, :touch, :lift, :leave],
@@ -216,7 +209,7 @@ test "a touch counts once, wherever another finger rests, and whenever it comes 
 
 test "a finger that slides off the button, or is interrupted, takes nothing back" {
   set_time_limit(120s)
-  tab = phone_at_the_news()
+  tab = open_at_the_news(device: :phone)
   strike(tab, "2")
   tab.finger_down(button, 40.0, 15.0)
   tab.finger_move(button, 40.0, 200.0)
@@ -230,7 +223,7 @@ test "a finger that slides off the button, or is interrupted, takes nothing back
 
 test "each button that drops a press does so for a second finger" {
   set_time_limit(240s)
-  tab = phone_at_the_news()
+  tab = open_at_the_news(device: :phone)
   open_job(tab, news_job)
   strike(tab, "2", times: 7)
   for target in ["Next job", "Start again", "Back to the shop"] {

@@ -2,7 +2,7 @@
 import test_tabs { BrowserTab, css, wait }
 import ../test_helpers/tabs {
   color, count_in_row, counts, hold, is_amber, is_blue, is_brown, is_dark, is_green, is_red,
-  is_skin, is_white, look, open_shop, point_at,
+  is_skin, is_white, look, open_shop, point_at, ticket,
 }
 
 with test_tabs
@@ -170,16 +170,16 @@ test "the cat sleeps through a tap, and opens her green eyes for a thump" {
 test "the keys move him and strike, and the ticket follows" {
   set_time_limit(120s)
   tab = open_shop()
-  expect tab.texts(css(".job")) == ["At the news: 2,316 grains to go."]
+  expect ticket(tab) == "At the news: 2,316 grains to go."
   tab.press("right")
   tab.press("3")
   tab.press("right")
   wait(2s)
-  expect tab.has_text(css(".job"), "At the cooking show") and tab.has_text(css(".job"), "strays")
+  expect ticket(tab).contains("At the cooking show") and ticket(tab).contains("strays")
   tab.press("down")
   tab.press_in("Gravity", "left")
   wait(200ms)
-  expect tab.has_text(css(".job"), "At the ballet") and tab.value("Gravity") == "49"
+  expect ticket(tab).contains("At the ballet") and tab.value("Gravity") == "49"
 }
 
 test "the ticket says where a walloped set's grains have gone, and the hint says how to wallop" {
@@ -188,10 +188,10 @@ test "the ticket says where a walloped set's grains have gone, and the hint says
   expect tab.has_text(css(".hint"), "Hold longer to wallop.")
   for key in ["right", "3"] { tab.press(key) }
   wait(1500ms)
-  expect tab.has_text(css(".job"), " 1,337 of its own are in other sets, and the news has most.")
+  expect ticket(tab).contains(" 1,337 of its own are in other sets, and the news has most.")
   tab.press("up")
   wait(200ms)
-  expect tab.has_text(css(".job"), "At the moon shot") and not tab.has_text(css(".job"), "its own")
+  expect ticket(tab).contains("At the moon shot") and not ticket(tab).contains("its own")
 }
 
 test "the shop runs on with the sound switched on" {

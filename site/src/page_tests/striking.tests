@@ -4,7 +4,10 @@ import test_tabs { becomes_true, css, wait }
 import ../rules/settings { Settings }
 import ../rules/shock { Blow }
 import ../world { World }
-import ../test_helpers/tabs { color, counts, hold, is_amber, look, open_shop, point_at, touch }
+import ../test_helpers/tabs {
+  color, counts, hold, is_amber, look, open_shop, point_at, ticket, touch,
+}
+import ../test_helpers/places { middle_of_set }
 
 with test_tabs
 
@@ -99,10 +102,11 @@ test "pointing at each set, or stepping to it, brings up its own ticket" {
     "At the {titles[set / 4][set % 4]}: {missing.with_commas()} grains to go."
   })
 
-  for set, ticket in tickets {
-    point_at(tab, 235 + set % 4 * 390, 200 + set / 4 * 280)
+  for set, expected in tickets {
+    (x, y) = middle_of_set(set)
+    point_at(tab, x, y)
     wait(100ms)
-    expect tab.texts(css(".job")) == [ticket]
+    expect ticket(tab) == expected
   }
 
   for (key, set) in [
@@ -110,7 +114,7 @@ test "pointing at each set, or stepping to it, brings up its own ticket" {
   ] {
     tab.press(key)
     wait(100ms)
-    expect tab.texts(css(".job")) == [tickets[set]]
+    expect ticket(tab) == tickets[set]
   }
 }
 

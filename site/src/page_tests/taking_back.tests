@@ -1,7 +1,8 @@
 // The button "Take it back" and the key Z, on the page.
 import test_tabs { BrowserTab, becomes_true, css, wait }
 import ../test_helpers/tabs {
-  blows, color, count_in_row, counts, is_green, is_red, look, open_job, open_shop, point_at, strike,
+  blows, color, count_in_row, counts, is_green, is_red, look, open_at_the_news, open_job, open_shop,
+  point_at, strike, ticket,
 }
 
 with test_tabs
@@ -9,23 +10,15 @@ with test_tabs
 const button = "Take it back"
 const opening: List<Int> = [5315, 31_549, 0]
 
-fn shop_at_the_news() -> BrowserTab {
-  tab = open_shop()
-  for key in ["left", "right"] { tab.press(key) }
-  tab
-}
-
 // The page has had just one frame when this returns.
 fn press_z(tab: BrowserTab) {
   tab.press("z")
   wait(100ms)
 }
 
-fn ticket(tab: BrowserTab) -> Text { tab.texts(css(".job"))[0] }
-
 test "Z goes back one blow only, and that blow then does the same again" {
   set_time_limit(240s)
-  tab = shop_at_the_news()
+  tab = open_at_the_news()
   expect tab.is_disabled(button) and tab.has_text(css(".hint"), "1, 2, 3. Z takes it back.")
   press_z(tab)
   expect counts(tab) == opening
@@ -45,7 +38,7 @@ test "Z goes back one blow only, and that blow then does the same again" {
 
 test "the button brings back the news that a wallop broke, and it plays" {
   set_time_limit(240s)
-  tab = shop_at_the_news()
+  tab = open_at_the_news()
   strike(tab, "2", times: 7)
   expect ticket(tab) == "At the news: whole." and counts(tab)[0] == 8012
   for key in ["right", "3", "left"] { tab.press(key) }
@@ -70,7 +63,7 @@ test "the button brings back the news that a wallop broke, and it plays" {
 
 test "a wallop's scraps fly on when the tap that followed it is taken back" {
   set_time_limit(120s)
-  tab = shop_at_the_news()
+  tab = open_at_the_news()
   for key in ["3", "1", "z"] {
     tab.press(key)
     wait(500ms)
@@ -83,7 +76,7 @@ test "a wallop's scraps fly on when the tap that followed it is taken back" {
 
 test "Z calls off three wallops, and then drops a press as it takes back the thump before them" {
   set_time_limit(120s)
-  tab = shop_at_the_news()
+  tab = open_at_the_news()
   strike(tab, "2")
   for key in ["3", "3", "3", "z"] { tab.press(key) }
   wait(3s)
@@ -99,7 +92,7 @@ test "Z calls off three wallops, and then drops a press as it takes back the thu
 
 test "half a minute of his taps goes too, but the slider and the switch stay" {
   set_time_limit(240s)
-  tab = shop_at_the_news()
+  tab = open_at_the_news()
   strike(tab, "2")
   tab.type("Gravity", "80")
   tab.click("Works alone")
@@ -113,7 +106,7 @@ test "half a minute of his taps goes too, but the slider and the switch stay" {
 
 test "the key and the button are ignored while the GPU is away" {
   set_time_limit(120s)
-  tab = shop_at_the_news()
+  tab = open_at_the_news()
   strike(tab, "2")
   tab.lose_gpu(1s)
   wait(200ms)
@@ -130,7 +123,7 @@ test "the key and the button are ignored while the GPU is away" {
 
 test "a Z that's held calls off a blow, and doesn't go on to take back another" {
   set_time_limit(120s)
-  tab = shop_at_the_news()
+  tab = open_at_the_news()
   strike(tab, "2")
   tab.press("3")
   tab.key_down("z")

@@ -1,10 +1,10 @@
 // What he does unasked, on his own wall and on a person's.
-import shading { vec2 }
 import ../controls { Order, while_paused }
 import ../rules/settings { Settings }
 import ../rules/shock { Heft, heft_of }
 import ../rules/tally { score_of }
 import ../world { World }
+import ../test_helpers/places { place_on }
 
 const second = 60
 const minute = 60 * second
@@ -44,13 +44,9 @@ test "a picture that a person has mended keeps every grain, while he taps the re
   expect is_mended(world)
 }
 
-fn point_at(set: Int) -> Order {
-  :point(vec2(F32(235 + set % 4 * 390), F32(200 + set / 4 * 280)))
-}
-
 fn mend_by_hand(edit world: World) {
   for set in 0..12 {
-    world.obey(point_at(set))
+    world.obey(:point(place_on(set)))
     while not world.tallies[set].is_whole() {
       if world.tallies[set].heaped > 0 and not world.repairman.is_busy() { world.obey(:strike(24)) }
       _ = watch(edit world, 30)
@@ -76,7 +72,7 @@ test "he admires a wall that a person has mended, and taps it back when they wal
   for is_on in [false, true] { world.obey(:work_alone(is_on)) }
   check_that_he_only_admires(edit world)
 
-  world.obey(point_at(football))
+  world.obey(:point(place_on(football)))
   world.obey(:strike(100))
   while watch(edit world, 1).is_empty() {}
   expect world.happenings == [:blow(100)]
@@ -93,7 +89,10 @@ test "he admires a wall that a person has mended, and taps it back when they wal
 // The orders that land no blow, each of which leaves the wall his.
 fn idle_orders() -> List<Order> {
   paused = [Order.strike(100), :wind_up, :let_fly].filter_map(while_paused)
-  [point_at(2), :step(0, 1), :go_to(6), :nudge(:left), :let_fly, :wind_up, :relax, :let_fly]
+  [
+    Order.point(place_on(2)), :step(0, 1), :go_to(6), :nudge(:left), :let_fly, :wind_up, :relax,
+    :let_fly,
+  ]
     + [Order.work_alone(false), :work_alone(true)]
     + paused
 }

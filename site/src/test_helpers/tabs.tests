@@ -8,11 +8,30 @@ pub fn open_shop(works_alone: Bool = false, width: Int = 870, height: Int = 618)
   enter(tab, works_alone)
 }
 
+pub fn open_on_laptop() -> BrowserTab { open_shop(width: 1280, height: 720) }
+
 pub fn open_on_phone(width: Int = 390, height: Int = 780) -> BrowserTab {
   tab = open_blank_tab()
   tab.add_touch_screen()
   tab.resize(width, height)
   enter(tab, true)
+}
+
+// A phone starts in the close-up, and the other two show the whole wall.
+pub type Device = small_window | laptop | phone
+
+// He's aimed at the middle of the news, and doesn't work alone.
+pub fn open_at_the_news(device: Device = :small_window) -> BrowserTab {
+  tab = match device {
+    :small_window => open_shop()
+    :laptop => open_on_laptop()
+    :phone => open_on_phone()
+  }
+
+  if device == :phone { tab.tap("Works alone") }
+  for key in ["left", "right"] { tab.press(key) }
+  if device == :phone { wait(1500ms) }  // The close-up has to come to rest.
+  tab
 }
 
 fn enter(tab: BrowserTab, works_alone: Bool) -> BrowserTab {
@@ -23,6 +42,12 @@ fn enter(tab: BrowserTab, works_alone: Bool) -> BrowserTab {
   if not works_alone { tab.click("Works alone") }
   wait(200ms)
   tab
+}
+
+pub fn reload(tab: BrowserTab) {
+  tab.reload()
+  tab.set_gpu_drawing(false)
+  wait(200ms)
 }
 
 pub fn look(tab: BrowserTab) {
@@ -82,6 +107,12 @@ pub fn counts(tab: BrowserTab) -> List<Int> {
     .split(' ')
     .list()
     .filter_map(word => word.to_int())
+}
+
+// The line that says which set he's at.
+pub fn ticket(tab: BrowserTab) -> Text {
+  [line] = tab.texts(css(".job")) else panic("the page should have just one ticket")
+  line
 }
 
 pub const news_job = "The six o'clock news"
