@@ -1,11 +1,11 @@
 import test_tabs { BrowserTab, TestColor }
 import ./engine
 import ./rules/screen { Point }
-import ./rules/settings { Settings }
 import ./shop/spray { pane_of }
 import ./shop/television { Television }
 import ./world { World }
 import ./test_helpers/tabs { color, is_dark, look, open_shop }
+import ./test_helpers/ticking { run }
 
 // The set whose screen shows a point of the texture, and where in that screen the point is.
 fn shown_at(x: Int, y: Int) -> (Int, Point) {
@@ -24,7 +24,7 @@ test "during a wallop, each grain in a set is sent once, in its color, to its pl
   var world = World.new()
   world.obey(:strike(100))
   for _ in 0..5 {
-    for _ in 0..25 { world.tick(Settings {}) }
+    run(edit world, 25)
     (words, _) = engine.pack(world.wall, world.televisions.map(pane_of))
     check_held(words, world.wall.grains)
     check_loose(words, world.wall.grains)

@@ -1,27 +1,15 @@
 import shading { vec2 }
 import ./controls { while_paused }
 import ./rules/dice { Dice }
-import ./rules/settings { Settings }
 import ./rules/shock { Blow }
 import ./world { World }
+import ./test_helpers/ticking { run }
 import ./test_helpers/places { place_on }
 
 data Press { pointer: Int, set: Int, ticks: Int = 0 }
 
 fn Press.blow(self) -> Blow {
   Blow { set: @set, force: (10 + @ticks * 5 / 6).clamp(20, 100) }
-}
-
-fn blows_landed(edit world: World, ticks: Int) -> List<Blow> {
-  var blows = List<Blow>()
-  for _ in 0..ticks {
-    world.tick(Settings {})
-    blows += world.wall.shocks
-      .filter(ripple => ripple.front == shock.speed)
-      .map(ripple => ripple.blow)
-  }
-
-  blows
 }
 
 // The gestures come in any order, so some presses overlap, and some are never heard to end.
@@ -57,7 +45,7 @@ test "a blow lands just when the latest press ends, where it is, and as hard as 
     }
 
     ticks = if due.is_empty() { dice.between(0, 30) } else { 90 }
-    expect blows_landed(edit world, ticks) == due
+    expect run(edit world, ticks).blows == due
     if edit latest is some(press) { press.ticks += ticks }
     blow_count += due.size
   }

@@ -3,41 +3,26 @@ import ./controls { while_paused }
 import ./jobs/attempt { Standing }
 import ./jobs/job { Job }
 import ./rules/dice { Dice }
-import ./rules/shock { Force }
-
-// The forces of the blows that land in some ticks.
-fn Visit.run(edit self, ticks: Int, sliders: Settings = Settings {}) -> List<Force> {
-  var landed = List<Force>()
-  for _ in 0..ticks {
-    @tick(sliders)
-    for happening in @world().happenings {
-      if happening is :blow(force) { landed.push(force) }
-    }
-  }
-
-  landed
-}
+import ./test_helpers/ticking { play }
 
 test "the shop's grains carry on from mid-air, as if there had been no job" {
   set_time_limit(120s)
   heavy = Settings { gravity: 80 }
   var visit = Visit.new(), unbroken = Visit.new()
-  visit.obey(:strike(100))
-  unbroken.obey(:strike(100))
-  expect visit.run(30, heavy) == [100] and unbroken.run(30, heavy) == [100]
+  expect play(edit visit, [:strike(100)], 30, sliders: heavy).forces() == [100]
+  expect play(edit unbroken, [:strike(100)], 30, sliders: heavy).forces() == [100]
   expect visit.shop.wall.grains.any(grain => grain.state is :crossing(_, _))
 
   visit.obey(:open_job(:mind_next_door))
-  visit.obey(:work_alone(true))
-  expect visit.run(120 * 60, heavy).is_empty()
-  visit.obey(:strike(100))
-  expect visit.run(60, heavy) == [100]
+  expect play(edit visit, [:work_alone(true)], 120 * 60, sliders: heavy).is_empty()
+  expect play(edit visit, [:strike(100)], 60, sliders: heavy).forces() == [100]
   visit.obey(:back_to_shop)
   expect not visit.shop.rounds.is_his_wall
   visit.obey(:work_alone(false))
   for _ in 0..100 {
     expect visit.shop.wall.grains == unbroken.shop.wall.grains
-    expect visit.run(1, heavy).is_empty() and unbroken.run(1, heavy).is_empty()
+    expect play(edit visit, [], 1, sliders: heavy).is_empty()
+    expect play(edit unbroken, [], 1, sliders: heavy).is_empty()
   }
 }
 
@@ -50,28 +35,26 @@ test "each move drops the press that's held and the blows that are waiting, even
     (Order.open_job(:neighbors), Order.back_to_shop),
   )
   var visit = Visit.new()
-  for order in [from, :strike(30), :strike(40), :strike(50), :wind_up] { visit.obey(order) }
-  expect visit.run(each(0, 3)).is_empty()
+  expect play(edit visit, [from, :strike(30), :strike(40), :strike(50), :wind_up], each(0, 3))
+    .is_empty()
   for order in [move, :back_to_shop] {
-    visit.obey(order)
-    visit.obey(:let_fly)
-    expect visit.run(120).is_empty() and (visit.attempt?.standing.blows else 0) == 0
+    expect play(edit visit, [order, :let_fly], 120).is_empty()
+    expect (visit.attempt?.standing.blows else 0) == 0
   }
 }
 
 test "blows in a job leave the shop's wall his, and he thumps there once he's left alone" {
   var visit = Visit.new()
-  expect visit.run(155).is_empty() and visit.shop.repairman.force() is not none
-  for order in [Order.open_job(:closing_time), :strike(24)] { visit.obey(order) }
-  expect visit.run(60) == [24]
-  visit.obey(:back_to_shop)
-  expect visit.run(600).is_empty() and shock.heft_of(visit.run(120)[0]) == :thump
+  expect play(edit visit, [], 155).is_empty() and visit.shop.repairman.force() is not none
+  expect play(edit visit, [:open_job(:closing_time), :strike(24)], 60).forces() == [24]
+  expect play(edit visit, [:back_to_shop], 600).is_empty()
+  expect play(edit visit, [], 120).hefts()[0] == :thump
 }
 
 test "the switch for working alone counts in the shop, though it's flipped in a job" {
   var visit = Visit.new()
-  for order in [Order.open_job(:neighbors), :work_alone(false), :back_to_shop] { visit.obey(order) }
-  expect visit.run(900).is_empty()
+  expect play(edit visit, [:open_job(:neighbors), :work_alone(false), :back_to_shop], 900)
+    .is_empty()
 }
 
 test "a move is made even while the shop is paused" {
@@ -100,7 +83,7 @@ test "in any run of orders, the count is the blows that have landed since the jo
     visit.obey(order)
     if order is :open_job(_) { expected = Standing { job } }
     if order is :back_to_shop { expected = none }
-    landed = visit.run(dice.between(0, 15)).size
+    landed = play(edit visit, [], dice.between(0, 15)).blows.size
     if edit expected is some(standing) {
       standing.blows += landed
       counted += landed

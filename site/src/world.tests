@@ -1,10 +1,7 @@
 import ./rules/dice { Dice }
 import ./rules/home { Home }
 import ./rules/tally { score_of }
-
-fn World.run(edit self, ticks: Int) {
-  for _ in 0..ticks { @tick(Settings {}) }
-}
+import ./test_helpers/ticking { run }
 
 test "he's proud for a moment when a picture comes whole, and not before" {
   var world = World.new()
@@ -12,12 +9,12 @@ test "he's proud for a moment when a picture comes whole, and not before" {
   while score_of(world.tallies).whole == 0 {
     expect world.repairman.pride == 0
     world.repairman.strike(60)
-    world.run(90)
+    run(edit world, 90)
   }
 
-  world.run(30)
+  run(edit world, 30)
   expect world.repairman.pride > 0.9
-  world.run(200)
+  run(edit world, 200)
   expect world.repairman.pride < 0.1
 }
 
@@ -31,52 +28,47 @@ test "left alone, he mends the whole wall in minutes, and then gives it one more
   set_time_limit(240s)
   var world = World.new()
   expect world.seconds_to_mend(Settings {}) == 315
-  world.run(1100)
+  run(edit world, 1100)
   expect score_of(world.tallies).whole == 12 and world.repairman.pride > 0.99
-  world.run(400)
+  run(edit world, 400)
   expect score_of(world.tallies).strays > 500
 }
 
 test "left alone, he stops to admire a picture before he moves on" {
   var world = World.new()
-  while score_of(world.tallies).whole == 0 { world.run(1) }
-  world.run(120)
+  while score_of(world.tallies).whole == 0 { run(edit world, 1) }
+  run(edit world, 120)
   expect world.repairman.pride > 0.99 and world.repairman.target.set == 5
 }
 
 test "he drops his own wind-up when a person points, and waits for them" {
   var world = World.new()
-  world.run(140)
+  run(edit world, 140)
   expect world.repairman.force() is not none
   before = world.tallies
   world.obey(:point(vec2(100, 100)))
-  world.run(590)
+  run(edit world, 590)
   expect world.tallies == before and world.repairman.target.set == 0
 
   // After ten seconds he goes back to work.
-  world.run(20)
+  run(edit world, 20)
   expect world.repairman.is_busy()
 }
 
 test "a click is a tap, even if he was winding up for a thump of his own" {
-  var world = World.new(), heard = List<Happening>()
-  world.run(155)
+  var world = World.new()
+  run(edit world, 155)
   expect (world.repairman.force() else 0) > 30
   world.obey(:wind_up)
   world.obey(:let_fly)
-  for _ in 0..60 {
-    world.run(1)
-    heard.extend(world.happenings)
-  }
-
-  expect heard == [:blow(20)]
+  expect run(edit world, 60).happenings == [:blow(20)]
 }
 
 test "he never lets fly for a person who's still holding" {
   var world = World.new()
   before = world.tallies
   world.obey(:wind_up)
-  world.run(900)
+  run(edit world, 900)
   expect world.tallies == before and world.repairman.force() == 100
 }
 
@@ -99,7 +91,7 @@ test "each wallop lands within a second and a half, while the last ones bounce t
 test "the close-up stays on the set that he's stepped to, as an earlier tap lands" {
   var world = World.new()
   for order in [Order.strike(24), :step(1, 0), :step(1, 0)] { world.obey(order) }
-  world.run(60)
+  run(edit world, 60)
   expect world.repairman.target.set == 7 and target_at(world.focus()).set == 7
 }
 
@@ -110,10 +102,9 @@ test "the shop opens with thousands of grains heaped in every set" {
 test "each blow and each mended picture is announced once" {
   var world = World.new(), heard = List<Happening>()
   world.obey(:work_alone(false))
-  for tick in 0..900 {
-    if tick % 100 == 0 { world.obey(:strike(60)) }
-    world.tick(Settings {})
-    heard.extend(world.happenings)
+  for _ in 0..9 {
+    world.obey(:strike(60))
+    heard += run(edit world, 100).happenings
   }
 
   expect heard.count(happening => happening == :blow(60)) == 9
@@ -130,14 +121,9 @@ test "each grain has the color of its home, in the program that's on its own set
 }
 
 test "he lands all three blows that are waiting, while he's allowed to work alone" {
-  var world = World.new(), heard = List<Happening>()
-  world.run(140)
+  var world = World.new()
+  run(edit world, 140)
   for force in [30, 40, 50] { world.obey(:strike(force)) }
   world.obey(:work_alone(true))
-  for _ in 0..50 {
-    world.run(1)
-    heard.extend(world.happenings)
-  }
-
-  expect heard == [:blow(30), :blow(40), :blow(50)]
+  expect run(edit world, 50).happenings == [:blow(30), :blow(40), :blow(50)]
 }

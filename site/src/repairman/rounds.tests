@@ -1,28 +1,13 @@
 // What he does unasked, on his own wall and on a person's.
 import ../controls { Order, while_paused }
-import ../rules/settings { Settings }
-import ../rules/shock { Heft, heft_of }
+import ../rules/shock { Heft }
 import ../rules/tally { score_of }
 import ../world { World }
+import ../test_helpers/ticking { minute, run, second }
 import ../test_helpers/places { place_on }
 
-const second = 60
-const minute = 60 * second
 const news = 5
 const football = 6
-
-// The blows that land in some ticks.
-fn watch(edit world: World, ticks: Int) -> List<Heft> {
-  var landed = List<Heft>()
-  for _ in 0..ticks {
-    world.tick(Settings {})
-    for happening in world.happenings {
-      if happening is :blow(force) { landed.push(heft_of(force)) }
-    }
-  }
-
-  landed
-}
 
 fn is_mended(world: World) -> Bool { score_of(world.tallies).whole == 12 }
 
@@ -31,11 +16,11 @@ test "a picture that a person has mended keeps every grain, while he taps the re
   var world = World.new()
   while not world.tallies[news].is_whole() {
     world.obey(:strike(24))
-    expect watch(edit world, 90) == [:tap]
+    expect run(edit world, 90).hefts() == [:tap]
   }
 
   for _ in 0..10 * minute {
-    landed = watch(edit world, 1)
+    landed = run(edit world, 1).hefts()
     expect world.tallies[news].held == 3072
     expect landed.all(heft => heft == :tap)
     if is_mended(world) { break }
@@ -49,7 +34,7 @@ fn mend_by_hand(edit world: World) {
     world.obey(:point(place_on(set)))
     while not world.tallies[set].is_whole() {
       if world.tallies[set].heaped > 0 and not world.repairman.is_busy() { world.obey(:strike(24)) }
-      _ = watch(edit world, 30)
+      run(edit world, 30)
     }
   }
 }
@@ -58,7 +43,7 @@ fn are_taps(landed: [Heft]) -> Bool { not landed.is_empty() and landed.all(heft 
 
 fn check_that_he_only_admires(edit world: World) {
   for _ in 0..2 * minute {
-    expect watch(edit world, 1).is_empty() and score_of(world.tallies).held == 36_864
+    expect run(edit world, 1).is_empty() and score_of(world.tallies).held == 36_864
   }
 
   expect world.repairman.pride > 0.99
@@ -74,12 +59,12 @@ test "he admires a wall that a person has mended, and taps it back when they wal
 
   world.obey(:point(place_on(football)))
   world.obey(:strike(100))
-  while watch(edit world, 1).is_empty() {}
+  while run(edit world, 1).is_empty() {}
   expect world.happenings == [:blow(100)]
-  expect watch(edit world, 10 * second).is_empty() and score_of(world.tallies).strays > 500
-  expect watch(edit world, second) == [:tap]
+  expect run(edit world, 10 * second).is_empty() and score_of(world.tallies).strays > 500
+  expect run(edit world, second).hefts() == [:tap]
   for _ in 0..10 * minute {
-    expect watch(edit world, 1).all(heft => heft == :tap)
+    expect run(edit world, 1).hefts().all(heft => heft == :tap)
     if is_mended(world) { break }
   }
 
@@ -101,34 +86,34 @@ test "he still thumps, and gives one more for luck, for a person who hasn't stru
   set_time_limit(400s)
   var world = World.new(), landed = List<Heft>()
   for order in idle_orders() { world.obey(order) }
-  while not is_mended(world) { landed += watch(edit world, second) }
+  while not is_mended(world) { landed += run(edit world, second).hefts() }
   expect landed[0] == :thump and landed.count(heft => heft == :wallop) == 1
-  expect watch(edit world, 25 * second).has(:wallop)
+  expect run(edit world, 25 * second).hefts().has(:wallop)
 }
 
 test "a click calls off the thump that he's winding up for, and then he only taps" {
   set_time_limit(120s)
   var world = World.new()
-  expect watch(edit world, 155).is_empty() and (world.repairman.force() else 0) > 30
+  expect run(edit world, 155).is_empty() and (world.repairman.force() else 0) > 30
   world.obey(:wind_up)
   world.obey(:let_fly)
-  expect watch(edit world, 10 * second) == [:tap]
-  expect are_taps(watch(edit world, 30 * second))
+  expect run(edit world, 10 * second).hefts() == [:tap]
+  expect are_taps(run(edit world, 30 * second).hefts())
 }
 
 test "a thump that he has already let fly lands before a person's first blow, and is his last" {
   set_time_limit(120s)
   var world = World.new()
-  while world.repairman.blows.is_empty() { expect watch(edit world, 1).is_empty() }
+  while world.repairman.blows.is_empty() { expect run(edit world, 1).is_empty() }
   world.obey(:strike(24))
-  expect watch(edit world, 10 * second) == [:thump, :tap]
-  expect are_taps(watch(edit world, 30 * second))
+  expect run(edit world, 10 * second).hefts() == [:thump, :tap]
+  expect are_taps(run(edit world, 30 * second).hefts())
 }
 
 test "a blow makes the wall a person's, even while he's not allowed to work alone" {
   set_time_limit(120s)
   var world = World.new()
   for order in [Order.work_alone(false), :strike(58), :work_alone(true)] { world.obey(order) }
-  landed = watch(edit world, 30 * second)
+  landed = run(edit world, 30 * second).hefts()
   expect landed[0] == :thump and are_taps(landed[1..])
 }

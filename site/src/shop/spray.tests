@@ -1,13 +1,13 @@
 import ../controls { target_at }
 import ../engine
-import ../rules/settings { Settings }
 import ../world { World }
+import ../test_helpers/ticking { run }
 
 test "each thrown grain is drawn in its color, from the set that it left to the one that it joins" {
   var world = World.new(), departures = 0, arrivals = 0
   world.obey(:strike(100))
   for _ in 0..120 {
-    world.tick(Settings {})
+    run(edit world, 1)
     thrown = world.wall.grains.filter(grain => grain.state is :crossing(_, _))
     (_, specks) = engine.pack(world.wall, world.televisions.map(pane_of))
     expect specks.colors == thrown.map(grain => grain.color)
@@ -29,7 +29,7 @@ test "each thrown grain is drawn in its color, from the set that it left to the 
 test "a pane puts each point where its set does, while a wallop rocks them" {
   var world = World.new()
   world.obey(:strike(100))
-  for _ in 0..20 { world.tick(Settings {}) }
+  run(edit world, 20)
   for television in world.televisions {
     for point in [screen.middle_of(0, 47), screen.middle_of(63, 0), screen.middle_of(40, 30)] {
       expect (pane_of(television).place_of(point) - television.place_of(point)).length() < 0.01
