@@ -2,7 +2,8 @@
 import test_tabs { BrowserTab, css, role, wait }
 import ../jobs/job { Job }
 import ../test_helpers/tabs {
-  bests, blows, counts, news_job, open_job, open_shop, reload, start_again, strike, ticket, verdict,
+  bests, blows, counts, news_job, open_job, open_on_laptop, open_shop, reload, start_again, strike,
+  ticket, verdict,
 }
 
 with test_tabs
@@ -156,4 +157,19 @@ test "the book warns just when it shows a best that isn't stored, and a finish s
   shown = bests(tab)
   reload(tab)
   expect bests(tab) == shown
+}
+
+test "a job that's done stays done, with its best, when its last blow is taken back" {
+  set_time_limit(240s)
+  tab = open_on_laptop()
+  done: List<Text> = ["★★★ Done in 7. A new best!", "Next job"]
+  open_job(tab, news_job)
+  strike(tab, "2", times: 7)
+  strike(tab, "z")
+  expect counts(tab)[0] == 7974 and ticket(tab) == "At the news: 3 grains to go."
+  expect blows(tab) == "7 blows · par 8" and verdict(tab) == done
+  strike(tab, "3")
+  expect blows(tab) == "7 blows · par 8" and verdict(tab) == done
+  reload(tab)
+  expect bests(tab)[0] == "7 ★★★"
 }

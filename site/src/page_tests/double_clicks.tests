@@ -1,8 +1,10 @@
 // A second click or touch that was meant for a button, and finds the picture in its place.
 import test_tabs { BoundingBox, BrowserTab, css, wait }
 import ../test_helpers/tabs {
-  Device, blows, counts, hold, news_job, open_at_the_news, open_job, open_shop, strike, verdict,
+  Device, blows, counts, hold, news_job, open_at_the_news, open_job, open_on_laptop, open_shop,
+  strike, verdict,
 }
+import ../test_helpers/places { middle_of_set }
 
 with test_tabs
 
@@ -70,6 +72,20 @@ test "a double click in the book strikes nothing, though the second click is hel
   hold(tab, 600, 480, 0s)
   wait(2s)
   expect blows(tab) == "1 blow · par 20"
+}
+
+test "one click beside the book closes it and strikes nothing, and a later click taps" {
+  set_time_limit(120s)
+  tab = open_on_laptop()
+  tab.click("Job book")
+  Hand { tab, is_finger: false }.press(BoundingBox { x: 200, y: 300, width: 4, height: 4 })
+  wait(1s)
+  expect tab.count(css(".book")) == 0
+  expect counts(tab)[0] == 5315 and tab.is_disabled("Take it back")
+  (x, y) = middle_of_set(5)
+  hold(tab, x, y, 0s)
+  wait(3s)
+  expect counts(tab)[0] == 5668
 }
 
 test "a key strikes as soon as a job is open, and a double click on Next job doesn't" {

@@ -1,7 +1,8 @@
 // Playing the jobs on the page, and going between them and the shop.
 import test_tabs { BrowserTab, becomes_true, css, role, wait }
 import ../test_helpers/tabs {
-  bests, blows, counts, hold, open_job, open_shop, point_at, ticket, touch,
+  bests, blows, counts, hold, open_job, open_on_laptop, open_shop, point_at, start_again, strike,
+  ticket, touch,
 }
 
 with test_tabs
@@ -188,4 +189,30 @@ test "a job can be opened and left while the GPU is away" {
   tab.click("Back to the shop")
   wait(200ms)
   expect tab.count(css(".blows")) == 0 and counts(tab)[0] == 5315
+}
+
+test "each attempt aims him at the middle of the news, and the shop keeps its own aim" {
+  set_time_limit(120s)
+  tab = open_on_laptop()
+  for key in ["down", "right", "right"] { tab.press(key) }
+  wait(200ms)
+  expect ticket(tab) == "At the ballet: 2,619 grains to go."
+  open_job(tab, "Neighbors")
+  for key in ["up", "shift+left", "shift+left"] { tab.press(key) }
+  start_again(tab)
+  strike(tab, "2")
+  expect counts(tab)[0] == 6302 and ticket(tab) == "At the news: 1,760 grains to go."
+  tab.click("Back to the shop")
+  wait(200ms)
+  expect counts(tab)[0] == 5315 and ticket(tab) == "At the ballet: 2,619 grains to go."
+}
+
+test "switching Works alone on, once he's back in the shop, cuts his wait short" {
+  set_time_limit(120s)
+  tab = open_on_laptop()
+  open_job(tab, "Neighbors")
+  tab.click("Back to the shop")
+  wait(1s)
+  tab.click("Works alone")
+  expect counts(tab)[0] == 5315 and becomes_true(3s, () => counts(tab)[0] > 5315)
 }

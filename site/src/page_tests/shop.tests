@@ -2,7 +2,7 @@
 import test_tabs { BrowserTab, css, wait }
 import ../test_helpers/tabs {
   color, count_in_row, counts, hold, is_amber, is_blue, is_brown, is_dark, is_green, is_red,
-  is_skin, is_white, look, open_shop, point_at, ticket,
+  is_skin, is_white, look, open_job, open_on_laptop, open_shop, point_at, reload, strike, ticket,
 }
 
 with test_tabs
@@ -215,4 +215,31 @@ test "a shock lights the shelf as it runs, and makes the mug jump" {
   look(tab)
   expect not is_white(color(tab, 816, 595)) and color(tab, 900, 617).g > 190
   expect color(tab, 1200, 610).g < 150
+}
+
+test "the map comes with the close-up, and a click on it strikes nothing" {
+  set_time_limit(120s)
+  tab = open_on_laptop()
+  expect tab.count(css(".map")) == 0
+  for target in ["Close-up", "Go to the ballet"] { tab.click(target) }
+  wait(2s)
+  expect tab.count(css(".map")) == 1 and ticket(tab) == "At the ballet: 2,619 grains to go."
+  expect counts(tab)[0] == 5315 and tab.is_disabled("Take it back")
+}
+
+test "a reload starts the shop afresh, and resets the sliders and switches" {
+  set_time_limit(120s)
+  tab = open_on_laptop()
+  for switch in ["Close-up", "Sound"] { tab.click(switch) }
+  tab.type("Gravity", "80")
+  tab.type("Cling", "10")
+  strike(tab, "2")
+  expect counts(tab)[0] != 5315
+  open_job(tab, "Both ends")
+  reload(tab)
+  expect counts(tab)[0] == 5315 and ticket(tab) == "At the news: 2,316 grains to go."
+  expect tab.count(css(".blows")) == 0 and tab.is_disabled("Take it back")
+  expect ["Gravity", "Springiness", "Cling"].all(slider => tab.value(slider) == "50")
+  expect ["Works alone", "Close-up", "Sound"].map(switch => tab.is_checked(switch))
+    == [true, false, false]
 }

@@ -1,8 +1,8 @@
 // The button "Take it back" and the key Z, on the page.
 import test_tabs { BrowserTab, becomes_true, css, wait }
 import ../test_helpers/tabs {
-  blows, color, count_in_row, counts, is_green, is_red, look, open_at_the_news, open_job, open_shop,
-  point_at, strike, ticket,
+  blows, color, count_in_row, counts, is_green, is_red, look, open_at_the_news, open_job,
+  open_on_laptop, open_shop, point_at, strike, ticket,
 }
 
 with test_tabs
@@ -144,4 +144,19 @@ test "the button works by keyboard in a job, and the keys still work once it's g
   expect counts(tab) == opening and tab.is_disabled(button) and blows(tab) == "1 blow · par 20"
   strike(tab, "2")
   expect counts(tab)[0] == 6302 and blows(tab) == "2 blows · par 20"
+}
+
+test "a blow lands behind the open book, and Z takes it back only once the book is closed" {
+  set_time_limit(120s)
+  tab = open_on_laptop()
+  open_job(tab, "Neighbors")
+  tab.press("2")
+  tab.click("Job book")
+  wait(3s)
+  expect tab.count(css(".book")) == 1 and blows(tab) == "1 blow · par 20" and counts(tab)[0] == 6302
+  press_z(tab)
+  expect counts(tab)[0] == 6302
+  tab.press("escape")
+  press_z(tab)
+  expect counts(tab) == opening and blows(tab) == "1 blow · par 20"
 }
