@@ -51,7 +51,7 @@ canvas {
   grid-area: docket;
   place-self: stretch;
   display: grid;
-  grid-template: "title blows moves" "goal goal moves" / 1fr auto auto;
+  grid-template: "title blows buttons" "goal goal buttons" / 1fr auto auto;
   align-items: baseline;
   gap: 0 1.25rem;
   padding-block: 0.2rem 0.3rem;
@@ -86,24 +86,24 @@ canvas {
   font-variant-numeric: tabular-nums;
 }
 
-.moves {
-  grid-area: moves;
+.buttons {
+  grid-area: buttons;
   display: flex;
   align-self: center;
   gap: 0.4rem;
 }
 
-.moves button, .book header button {
+.buttons button, .book header button {
   color: var(--cream);
   background: var(--binding);
   border: 1px solid var(--brass);
 }
 
-.moves button:hover, .book header button:hover {
+.buttons button:hover, .book header button:hover {
   background: #9c2824;
 }
 
-.moves button:disabled {
+.buttons button:disabled {
   color: #b8b4ac;
   background: #4c4a48;
   border-color: #787470;
@@ -250,7 +250,7 @@ canvas {
   margin-right: -100%;
 }
 
-.job {
+.ticket {
   color: var(--brass);
 }
 
@@ -328,7 +328,7 @@ canvas {
     column-gap: 1rem;
   }
 
-  .job {
+  .ticket {
     flex: 1 1 47rem;
   }
 }
@@ -388,23 +388,23 @@ canvas {
 
 /* A job's four buttons keep to one row, to spare the picture. */
 @media (max-width: 860px) {
-  .in-job .moves {
+  .in-job .buttons {
     gap: 0.25rem;
   }
 
-  .in-job .moves button {
+  .in-job .buttons button {
     padding-inline: 0.3rem;
     font-size: min(0.8rem, 3.3vw);
   }
 
-  .in-job .moves svg {
+  .in-job .buttons svg {
     display: none;
   }
 }
 
 @media (max-width: 700px) {
   .docket.in-job {
-    grid-template: "title blows" "goal goal" "moves moves" / 1fr auto;
+    grid-template: "title blows" "goal goal" "buttons buttons" / 1fr auto;
     column-gap: 0.5rem;
     padding-inline: 0.6rem;
   }
@@ -413,7 +413,7 @@ canvas {
     font-size: 1rem;
   }
 
-  .in-job .moves button {
+  .in-job .buttons button {
     flex: auto;
     margin-top: 0.15rem;
   }
@@ -430,7 +430,7 @@ canvas {
     width: 13rem;
   }
 
-  .score small, .job, .hint span {
+  .score small, .ticket, .hint span {
     display: none;
   }
 }

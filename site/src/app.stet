@@ -17,7 +17,7 @@ import ./page/sound
 import ./page/ticket { ticket_in }
 import ./page/wall_map { WallMap }
 import ./pointers { Gesture }
-import ./rules/sets { SetId }
+import ./rules/sets { SetId, news }
 import ./rules/tally { Score, score_of }
 import ./scene
 import ./visit { Visit }
@@ -32,7 +32,7 @@ var score = Score {}
 var ticket_text = ""
 var standing: Standing? = none
 var can_take_back = false
-var aimed_at: SetId = 5
+var aimed_at: SetId = news
 var marked: List<SetId> = []
 var orders: List<Order> = []
 var listener = shortcuts.Listener()

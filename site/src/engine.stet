@@ -2,11 +2,11 @@
 // several objects, and a moving one would need new ones at every tick. The Wall stays in the Wasm's
 // memory, so the rest of the page can only reach it through these functions.
 import shading { noise, vec2 }
-import ./jobs/job { Start, football, test_card }
+import ./jobs/job { Start }
 import ./pictures { Words }
 import ./rules/away { Away, away_from }
 import ./rules/home { Home }
-import ./rules/sets { SetId }
+import ./rules/sets { SetId, football, test_card }
 import ./rules/settings { Percent, Settings }
 import ./rules/shock { Blow, Shock, most_force }
 import ./rules/tally { Tally, tally_sets }

@@ -1,8 +1,8 @@
 // Taking a blow back, or calling it off, tick by tick.
 import ./controls { Order }
 import ./jobs/attempt { Standing }
-import ./jobs/job { football, news }
 import ./repairman/repairman { Target }
+import ./rules/sets { football, news }
 import ./rules/tally { score_of }
 import ./rules/wall { Wall }
 import ./visit { Visit }

@@ -41,7 +41,7 @@ pub fn Visit.obey(edit self, order: Order) {
   // Whatever was done in a job, his ten seconds in the shop are all still to come.
   claim if order is :back_to_shop { @shop.is_idle_for(600) }
 
-  // Only a move, or taking back, makes him forget a blow.
+  // Only leaving the wall, or taking back, makes him forget a blow.
   spec was = (old self).world()
   claim if not order.is_leaving() and order is not :take_back {
     are_still_waiting(was.repairman.blows, @world().repairman.blows)

@@ -26,9 +26,9 @@ test "the shop's grains carry on from mid-air, as if there had been no job" {
   }
 }
 
-test "each move drops the press that's held and the blows that are waiting, even in mid-swing" {
+test "leaving a wall drops the press that's held and the blows that are waiting, even in mid-swing" {
   set_time_limit(120s)
-  (from, move) = each(
+  (from, leaving) = each(
     (Order.back_to_shop, Order.open_job(:neighbors)),
     (Order.open_job(:neighbors), Order.open_job(:neighbors)),
     (Order.open_job(:neighbors), Order.open_job(:both_ends)),
@@ -37,7 +37,7 @@ test "each move drops the press that's held and the blows that are waiting, even
   var visit = Visit.new()
   expect play(edit visit, [from, :strike(30), :strike(40), :strike(50), :wind_up], each(0, 3))
     .is_empty()
-  for order in [move, :back_to_shop] {
+  for order in [leaving, :back_to_shop] {
     expect play(edit visit, [order, :let_fly], 120).is_empty()
     expect (visit.attempt?.standing.blows else 0) == 0
   }
@@ -57,9 +57,9 @@ test "the switch for working alone counts in the shop, though it's flipped in a 
     .is_empty()
 }
 
-test "a move is made even while the shop is paused" {
-  move = each(Order.open_job(:away_match), Order.back_to_shop)
-  expect while_paused(move) == move
+test "he leaves a wall even while the shop is paused" {
+  leaving = each(Order.open_job(:away_match), Order.back_to_shop)
+  expect while_paused(leaving) == leaving
 }
 
 test "in any run of orders, the count is the blows that have landed since the job was opened" {
@@ -78,8 +78,8 @@ test "in any run of orders, the count is the blows that have landed since the jo
       :work_alone(dice.chance(70)),
     ]
     job = Job.all[dice.between(0, 5)]
-    move: Order = if dice.chance(75) { :open_job(job) } else { :back_to_shop }
-    order = if dice.chance(5) { move } else { orders[dice.between(0, 5)] }
+    leaving: Order = if dice.chance(75) { :open_job(job) } else { :back_to_shop }
+    order = if dice.chance(5) { leaving } else { orders[dice.between(0, 5)] }
     visit.obey(order)
     if order is :open_job(_) { expected = Standing { job } }
     if order is :back_to_shop { expected = none }

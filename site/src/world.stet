@@ -2,14 +2,14 @@
 import shading { Vec2, vec2 }
 import ./controls { Order, nudge_from, step_from, target_at }
 import ./engine
-import ./jobs/job { Job, Stars, Start, news }
+import ./jobs/job { Job, Stars, Start }
 import ./programs/listings
 import ./repairman/flourish { Flourish, flourish_ticks }
 import ./repairman/repairman { Repairman, Target }
 import ./repairman/rounds { Rounds }
 import ./repairman/signals { Burst, burst_ticks }
 import ./rules/progress { are_same_grains }
-import ./rules/sets { SetId }
+import ./rules/sets { SetId, news }
 import ./rules/settings { Settings }
 import ./rules/shock { Blow, Force, heft_of }
 import ./rules/tally { Tally, is_tally_of }
@@ -45,7 +45,7 @@ pub type World {
   pub readonly rounds: Rounds = Rounds.new(),
   pub readonly asked_count: Int = 0,
   pub readonly snapshot: Snapshot? = none,
-  watched: SetId = 5,
+  watched: SetId = news,
   ticks: Int = 0,
 }
   // The tallies are never out of date, and nothing in the shop can change a grain's color.
@@ -133,7 +133,7 @@ pub fn World.obey(edit self, order: Order) {
   spec is_taken = is_blow and old @repairman.blows.size < 3
   claim @rounds.is_his_wall == (old @rounds.is_his_wall and not is_taken)
 
-  // Only a move, or taking back, makes him forget a blow.
+  // Only leaving the wall, or taking back, makes him forget a blow.
   claim if order.is_leaving() or is_calling_off or is_going_back {
     @repairman.blows.is_empty() and @repairman.force() is none
   } else {

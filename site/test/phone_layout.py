@@ -81,7 +81,7 @@ function writeFigures(selector, figures) {
 
 function faults(titles) {
   const picture = () => all("canvas")[0].getBoundingClientRect().height;
-  const writeLine = (line) => (textsIn(all(".job")[0])[0].data = line);
+  const writeLine = (line) => (textsIn(all(".ticket")[0])[0].data = line);
   writeFigures(".score strong", ["0"]);
   writeFigures(".score small", ["0", "36,864", "0"]);
   writeLine("At the news: whole.");

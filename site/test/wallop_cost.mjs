@@ -21,11 +21,11 @@ function check(isRight, message) {
 }
 
 // A count that's far under its record fails too, or the record would soon let the work double.
-function checkWork(job, total, recorded) {
+function checkWork(what, total, recorded) {
   const millions = total / ticks / 1e6;
   check(
     recorded / slack < millions && millions < recorded * slack,
-    `${job} takes ${millions.toFixed(2)} million units of work, and is recorded as ${recorded}`,
+    `${what} takes ${millions.toFixed(2)} million units of work, and is recorded as ${recorded}`,
   );
 }
 

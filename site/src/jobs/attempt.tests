@@ -1,7 +1,7 @@
 import ../page/keys
 import ../repairman/repairman { Target }
+import ../rules/sets { cartoon, cooking_show, football, news, test_card }
 import ../rules/tally { Score, score_of }
-import ./job { cartoon, cooking_show, football, news, test_card }
 
 const western = 1
 const moon_shot = 2

@@ -1,13 +1,7 @@
 // The six jobs in the book.
-import ../rules/sets { SetId }
+import ../rules/sets { SetId, cartoon, cooking_show, football, news }
 import ../rules/settings { Percent, Settings }
 import ../rules/tally { Tally }
-
-pub const test_card = 3
-pub const cartoon = 4
-pub const news = 5
-pub const football = 6
-pub const cooking_show = 7
 
 // The wall as the shop opens; or just its test card, with the rest whole; or a whole wall that has
 // settled after a wallop on the football.

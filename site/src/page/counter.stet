@@ -39,7 +39,7 @@ pub view Counter(score: Score, ticket: Str, locked: Settings?, children: view(),
           " Or use the arrows (Shift aims) and 1, 2, 3. Z takes it back."
         </span>
       </p>
-      <p class="job" data-longest={longest_ticket}>{ticket}</p>
+      <p class="ticket" data-longest={longest_ticket}>{ticket}</p>
     </div>
     // A slider that has the focus keeps the arrow keys for itself.
     <div

@@ -15,7 +15,7 @@ pub view Docket(standing: Standing?, can_take_back: Bool, on.order: Order) {
       <p class="goal">"To be whole: {now.job.goal}"</p>
       <p class="blows"><b>{now.blows.with_noun("blow", "blows")}</b> " · par {now.job.par}"</p>
     }
-    <div class="moves">
+    <div class="buttons">
       if standing is some(now) {
         <OrderButton class="small" order={:open_job(now.job)} on.order={on.order(value)}>
           "Start again"

@@ -5,7 +5,7 @@ import ../rules/sets { SetId }
 
 const titles: List<Text> = listings.programs().map(program => program.title)
 
-// The arrow keys do the same job, so Tab skips these buttons.
+// The arrow keys do the same, so Tab skips these buttons.
 pub view WallMap(at: SetId, marked: [SetId], on.order: Order) {
   <div class="map" role="group" aria-label="Map of the wall">
     for set in 0..sets.count {

@@ -174,7 +174,7 @@ fn Hand.expect_no_blows(self) {
       wait(480ms)
       @press(box)
       wait(200ms)
-      expect @tab.count(css(".moves button:disabled", text: "Take it back")) == 1
+      expect @tab.count(css(".buttons button:disabled", text: "Take it back")) == 1
     }
   }
 }

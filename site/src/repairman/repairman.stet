@@ -1,6 +1,6 @@
 // The repairman, who rides a rolling ladder to wherever he's pointed, winds up, and thumps.
 import shading { Vec2, mix, vec2 }
-import ../rules/sets { SetId, Side }
+import ../rules/sets { SetId, Side, news }
 import ../rules/shock { Blow, Force, Offset, heft_of, least_force, most_force }
 import ../shop/television { Television }
 
@@ -22,7 +22,7 @@ type Arm = free | swinging(ticks_left: Int) | recoiling(on: Target, ticks_left: 
 // `blows` are those that he's been asked for and hasn't yet landed. He stands on `side` of a set.
 // `effort`, `wince`, `pride` and `triumph` run from 0 to 1.
 pub type Repairman {
-  pub readonly target: Target = Target { set: 5, offset: -70 },
+  pub readonly target: Target = Target { set: news, offset: -70 },
   pub readonly side: Side = :left,
   pub readonly feet: Vec2 = vec2(440, 580),
   pub readonly fist: Vec2 = vec2(540, 350),
@@ -136,9 +136,9 @@ pub fn Repairman.tick(edit self, televisions: [Television]) -> Blow? {
   claim @wound_ticks == (old @wound_ticks).map(ticks => ticks + 1)
 
   @wound_ticks = @wound_ticks.map(ticks => ticks + 1)
-  job = @job()
-  has_arrived = @ride_to(job, job.place(televisions))
-  @move_fist(job.place(televisions))
+  destination = @destination()
+  has_arrived = @ride_to(destination, destination.place(televisions))
+  @move_fist(destination.place(televisions))
   @change_mood()
   @swing(has_arrived)
 }
@@ -154,19 +154,19 @@ fn Repairman.change_mood(edit self) {
 }
 
 // He finishes the blows that he's been asked for before he follows the pointer again.
-fn Repairman.job(self) -> Target {
+fn Repairman.destination(self) -> Target {
   if @arm is :recoiling(on, _) { return on }
   blow = @blows.first() else return @target
   Target { set: blow.set, offset: blow.offset }
 }
 
 // He keeps to the gaps between the sets, and leans in to reach. Returns whether he's there.
-fn Repairman.ride_to(edit self, job: Target, place: Vec2) -> Bool {
-  if job.offset.abs() > 20 {
-    @side = if job.offset < 0 { :left } else { :right }
+fn Repairman.ride_to(edit self, destination: Target, place: Vec2) -> Bool {
+  if destination.offset.abs() > 20 {
+    @side = if destination.offset < 0 { :left } else { :right }
   }
 
-  reach = 165 - F32(job.offset * @side.sign()) * 0.62
+  reach = 165 - F32(destination.offset * @side.sign()) * 0.62
   way = place + vec2(-@facing() * reach, shoulder_height - 14) - @feet
   @feet += way.normalize_or_zero() * min(way.length() * 0.17, 42)
   @lean = mix(@lean, mix((reach - 90) * 0.0042 - @effort * 0.25, -0.09, @pride), 0.3)
@@ -187,7 +187,7 @@ fn Repairman.swing(edit self, has_arrived: Bool) -> Blow? {
   match @arm {
     :free => if has_arrived and not @blows.is_empty() { @arm = :swinging(swing_ticks) }
     :swinging(0) => {
-      @arm = :recoiling(@job(), recoil_ticks)
+      @arm = :recoiling(@destination(), recoil_ticks)
       if heft_of(@blows[0].force) == :wallop { (@wince, @admiring_ticks) = (1, 0) }
       return @blows.remove(0)
     }

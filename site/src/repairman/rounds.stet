@@ -15,7 +15,7 @@ const wait_for_grains = 45
 const wait_when_done = 1200
 
 const route: [SetId; sets.count] = [5, 4, 0, 1, 2, 3, 7, 6, 10, 11, 9, 8]
-const most_blows_per_visit = 12
+const most_blows_per_turn = 12
 
 // After this many hard blows he only taps, and tapping always works in the end. With a third of
 // them left he loses his temper, which is usually as he gets to the football.
@@ -61,15 +61,15 @@ pub fn Rounds.tick(edit self, edit man: Repairman, tallies: [Tally]) {
   } else if @wait_ticks > 0 {
     @wait_ticks -= 1
   } else {
-    @start_job(edit man, tallies)
+    @plan_next_blow(edit man, tallies)
   }
 }
 
-fn Rounds.start_job(edit self, edit man: Repairman, tallies: [Tally]) {
+fn Rounds.plan_next_blow(edit self, edit man: Repairman, tallies: [Tally]) {
   // Grains that are in the air may all catch before a tap could land. So on a person's wall, he has
   // nothing to mend unless some lie in a heap.
   if not @is_his_wall and tallies.all(tally => tally.heaped == 0) { return }
-  if @next_job(man.target.set, tallies) is some(set) {
+  if @next_set(man.target.set, tallies) is some(set) {
     if not man.is_admiring() { @plan(edit man, set, @choose_force(tallies[set])) }
   } else if @is_done and @is_his_wall {
     (@is_done, @temper) = (false, breaking_point)
@@ -80,17 +80,17 @@ fn Rounds.start_job(edit self, edit man: Repairman, tallies: [Tally]) {
 }
 
 // He stays at a set until it's tidy or has had its turn, and then takes the next on his route.
-fn Rounds.next_job(edit self, from: SetId, tallies: [Tally]) -> SetId? {
+fn Rounds.next_set(edit self, from: SetId, tallies: [Tally]) -> SetId? {
   @blows_here += 1
-  if tallies[from].loose() > 0 and @blows_here < most_blows_per_visit { return from }
+  if tallies[from].unheld() > 0 and @blows_here < most_blows_per_turn { return from }
   @blows_here = 0
   next = (route.find(from) else panic("the route takes in every set")) + 1
-  (route[next..] + route[..next]).first_where(set => tallies[set].loose() > 0)
+  (route[next..] + route[..next]).first_where(set => tallies[set].unheld() > 0)
 }
 
 // A set that's half mended only gets taps.
 fn Rounds.choose_force(edit self, tally: Tally) -> Force {
-  if not @is_his_wall or @temper == 0 or tally.loose() < screen.cell_count / 2 {
+  if not @is_his_wall or @temper == 0 or tally.unheld() < screen.cell_count / 2 {
     return hardest_tap
   }
 

@@ -1,13 +1,11 @@
 // What he does unasked, on his own wall and on a person's.
 import ../controls { Order, while_paused }
+import ../rules/sets { football, news }
 import ../rules/shock { Heft }
 import ../rules/tally { score_of }
 import ../world { World }
 import ../test_helpers/ticking { minute, run, second }
 import ../test_helpers/places { place_on }
-
-const news = 5
-const football = 6
 
 fn is_mended(world: World) -> Bool { score_of(world.tallies).whole == 12 }
 

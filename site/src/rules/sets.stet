@@ -14,6 +14,13 @@ pub type SetId = Int where 0 <= it < count
 pub type Shelf = Int where 0 <= it < shelf_count
 pub type Side = left | right
 
+// The sets that the code singles out, by what's on them in programs/listings.stet.
+pub const test_card = 3
+pub const cartoon = 4
+pub const news = 5
+pub const football = 6
+pub const cooking_show = 7
+
 pub fn Side.sign(self) -> Int {
   if self == :left { -1 } else { 1 }
 }

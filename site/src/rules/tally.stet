@@ -11,7 +11,8 @@ pub data Tally { held: Int = 0, heaped: Int = 0, moving: Int = 0, strays: Int = 
 
 pub fn Tally.is_whole(self) -> Bool { @held == screen.cell_count }
 
-pub fn Tally.loose(self) -> Int { @heaped + @moving }
+// This takes in the strays, which a Score counts apart from the loose grains.
+pub fn Tally.unheld(self) -> Int { @heaped + @moving }
 
 pub spec fn is_tally_of(tally: Tally, set: Int, grains: [Grain]) -> Bool {
   tally.held == grains.count(grain => grain.set == set and grain.is_held())
@@ -56,7 +57,7 @@ pub fn score_of(tallies: [Tally]) -> Score {
   Score {
     whole: tallies.count(tally => tally.is_whole()),
     held: tallies.sum(tally => tally.held),
-    loose: tallies.sum(tally => tally.loose() - tally.strays),
+    loose: tallies.sum(tally => tally.unheld() - tally.strays),
     strays: tallies.sum(tally => tally.strays),
   }
 }

@@ -107,7 +107,7 @@ test "tapping mends a beaten wall, even with the sliders at their worst" {
   wall.suffer_a_beating(worst)
   expect wall.grains.count(grain => grain.is_stray()) > 5000
   mend_by_tapping(edit wall, Tap { offset: 120, force: 20 }, worst)
-  expect tally_sets(wall).all(tally => tally.is_whole() and tally.loose() == 0)
+  expect tally_sets(wall).all(tally => tally.is_whole() and tally.unheld() == 0)
   expect wall.grains.all(grain => grain.color == grain.home.owner())
 }
 

@@ -111,7 +111,7 @@ pub fn counts(tab: BrowserTab) -> List<Int> {
 
 // The line that says which set he's at.
 pub fn ticket(tab: BrowserTab) -> Text {
-  [line] = tab.texts(css(".job")) else panic("the page should have just one ticket")
+  [line] = tab.texts(css(".ticket")) else panic("the page should have just one ticket")
   line
 }
 
