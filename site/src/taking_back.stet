@@ -6,7 +6,7 @@ import ./world { World }
 // `later` sliders, whether or not he works alone, and they take it back. Returns false if the blow
 // doesn't land in this tick.
 pub fn slip_and_take_back(edit world: World, sliders: Settings, later: [Settings]) -> Bool {
-  require world.asked_count == 1 and world.repairman.blows.size == 1
+  require world.asked_count() == 1 and world.repairman.blows.size == 1
   claim result or world.repairman.blows == old world.repairman.blows
   claim if result {
     identical(world.wall, old world.wall) and not world.can_take_back()
@@ -14,7 +14,7 @@ pub fn slip_and_take_back(edit world: World, sliders: Settings, later: [Settings
 
   if world.tick(sliders) is none { return false }
   for settings in later {
-    invariant world.asked_count == 0
+    invariant world.asked_count() == 0
     invariant world.snapshot is some(earlier) and identical(earlier.wall, old world.wall)
 
     world.tick(settings)

@@ -48,7 +48,7 @@ pub fn Visit.obey(edit self, order: Order) {
   }
 
   // The blow that's taken back is on the wall that's shown.
-  claim if order is :take_back and was.asked_count == 0 and was.snapshot is some(earlier) {
+  claim if order is :take_back and was.asked_count() == 0 and was.snapshot is some(earlier) {
     identical(@world().wall, earlier.wall)
   } else if not order.is_leaving() {
     identical(@world().wall, was.wall) and identical(@world().snapshot, was.snapshot)

@@ -5,7 +5,7 @@ import ./engine
 import ./jobs/job { Job, Stars, Start }
 import ./programs/listings
 import ./repairman/flourish { Flourish, flourish_ticks }
-import ./repairman/repairman { Repairman, Target }
+import ./repairman/repairman { OwnedBlow, Repairman, Target }
 import ./repairman/rounds { Rounds }
 import ./repairman/signals { Burst, burst_ticks }
 import ./rules/progress { are_same_grains }
@@ -29,8 +29,8 @@ pub data Snapshot {
   things: List<Thing>,
 }
 
-// `happenings` are those of the latest tick. The last `asked_count` of the blows that are waiting
-// are a person's. `snapshot` is from before their latest blow, unless they've taken that back.
+// `happenings` are those of the latest tick. `snapshot` is from before a person's latest blow,
+// unless they've taken that back.
 pub type World {
   pub readonly wall: Wall,
   pub readonly tallies: List<Tally>,
@@ -43,7 +43,6 @@ pub type World {
   pub readonly happenings: List<Happening> = [],
   pub readonly works_alone: Bool = true,
   pub readonly rounds: Rounds = Rounds.new(),
-  pub readonly asked_count: Int = 0,
   pub readonly snapshot: Snapshot? = none,
   watched: SetId = news,
   ticks: Int = 0,
@@ -53,19 +52,17 @@ pub type World {
   claim every set, tally in @tallies { is_tally_of(tally, set, @wall.grains) }
   claim every method { are_same_grains((old self).wall.grains, @wall.grains) }
   claim if @snapshot is some(earlier) { are_same_grains(earlier.wall.grains, @wall.grains) }
-  // He plans nothing while a person's blow is waiting, so none of his own gets behind it.
-  claim 0 <= @asked_count <= @repairman.blows.size
-  claim if @asked_count > 0 { @rounds.planned is none }
+  // He plans nothing while a blow is waiting, so none of his own gets behind a person's.
+  claim if not @repairman.blows.is_empty() { @rounds.planned is none }
+  claim every k in 1..@repairman.blows.size { @repairman.blows[k].owner == :person }
   // Only an order can change whose wall it is. On a person's, all that he strikes unasked is taps.
   claim every pub method except [obey] { @rounds.is_his_wall == old @rounds.is_his_wall }
   claim every pub method except [obey] {
-    before Repairman.strike(_, force) { old @rounds.is_his_wall or heft_of(force) == :tap }
+    before Repairman.strike(_, force, _) { old @rounds.is_his_wall or heft_of(force) == :tap }
   }
   // Only an order or a tick can change the waiting blows or the snapshot, and each claims just how.
   claim every pub method except [obey, tick] {
-    @repairman.blows == old @repairman.blows
-      and @asked_count == old @asked_count
-      and identical(@snapshot, old @snapshot)
+    @repairman.blows == old @repairman.blows and identical(@snapshot, old @snapshot)
   }
 
 pub fn World.new() -> World {
@@ -105,7 +102,7 @@ pub fn World.focus(self) -> Vec2 {
 
 pub fn World.obey(edit self, order: Order) {
   // Taking back calls off a person's waiting blows. If there are none, it puts the wall back, once.
-  spec is_calling_off = order is :take_back and old @asked_count > 0
+  spec is_calling_off = order is :take_back and old @asked_count() > 0
   spec is_going_back = order is :take_back and not is_calling_off and old @snapshot is not none
   claim if is_going_back {
     old @snapshot is some(earlier) and identical(@wall, earlier.wall) and @snapshot is none
@@ -139,51 +136,45 @@ pub fn World.obey(edit self, order: Order) {
   } else {
     are_still_waiting(old @repairman.blows, @repairman.blows)
       and @repairman.blows.size == old @repairman.blows.size + Int(is_taken)
-      and @asked_count == old @asked_count + Int(is_taken)
+      and @asked_count() == old @asked_count() + Int(is_taken)
   }
 
   if order is :take_back and not @can_take_back() { return }
-  waiting_before = @repairman.blows.size
   @rounds.interrupt(edit @repairman)
   match order {
     :point(place) => @repairman.aim_at(target_at(place))
     :wind_up => @repairman.wind_up()
-    :let_fly => @repairman.let_fly()
+    :let_fly => if @repairman.let_fly() { @rounds.give_up_wall() }
     :relax => @repairman.relax()
-    :step(across, down) => {
-      @repairman.aim_at(step_from(@repairman.target, across, down))
-      @watched = @repairman.target.set
-    }
-    :go_to(set) => {
-      @repairman.aim_at(Target { set })
-      @watched = set
-    }
+    :step(across, down) => @turn_to(step_from(@repairman.target, across, down))
+    :go_to(set) => @turn_to(Target { set })
     :nudge(side) => @repairman.aim_at(nudge_from(@repairman.target, side))
-    :strike(force) => @repairman.strike(force)
+    :strike(force) => if @repairman.strike(force, :person) { @rounds.give_up_wall() }
     :work_alone(is_allowed) => {
       @works_alone = is_allowed
       @rounds.resume()
     }
     :take_back => {
-      if @asked_count == 0 { @put_wall_back() }
-      @drop_blows()
+      if @asked_count() == 0 { @put_wall_back() }
+      @repairman.down_tools()
     }
-    :open_job(_) | :back_to_shop => @drop_blows()
+    :open_job(_) | :back_to_shop => @repairman.down_tools()
   }
+}
 
-  if @repairman.blows.size > waiting_before {
-    @asked_count += 1
-    @rounds.give_up_wall()
-  }
+// He aims at a set, and the close-up turns to it.
+fn World.turn_to(edit self, target: Target) {
+  @repairman.aim_at(target)
+  @watched = target.set
+}
+
+// How many of a person's blows are waiting.
+pub fn World.asked_count(self) -> Int {
+  @repairman.blows.count(waiting => waiting.owner == :person)
 }
 
 // Whether a person has a blow to call off, or one to take back.
-pub fn World.can_take_back(self) -> Bool { @asked_count > 0 or @snapshot is not none }
-
-fn World.drop_blows(edit self) {
-  @repairman.down_tools()
-  @asked_count = 0
-}
+pub fn World.can_take_back(self) -> Bool { @asked_count() > 0 or @snapshot is not none }
 
 fn World.take_snapshot(edit self) {
   if @snapshot.take() is some(stale) { engine.discard(stale.wall) }
@@ -200,12 +191,14 @@ fn World.put_wall_back(edit self) {
 }
 
 // Returns the blow that lands in this tick, if one does.
-pub fn World.tick(edit self, settings: Settings) -> ignorable Blow? {
+pub fn World.tick(edit self, settings: Settings) -> ignorable OwnedBlow? {
   // The wall is ticked once, and struck by the blow that the repairman lands, and by no other.
   claim Wall.tick.calls.size == 1 and Wall.strike.calls.size <= 1
   claim before Wall.tick(_, sliders) { sliders == settings }
   claim before Wall.strike(_, blow, springiness) {
-    last Repairman.tick returned landed and landed == blow and springiness == settings.springiness
+    last Repairman.tick returned landed
+      and landed?.blow == blow
+      and springiness == settings.springiness
   }
 
   claim after Repairman.tick(_, _) returned some(_) { Wall.strike called }
@@ -216,18 +209,18 @@ pub fn World.tick(edit self, settings: Settings) -> ignorable Blow? {
   claim are_landed_or_waiting(old @repairman.blows, result, @repairman.blows)
 
   // The snapshot is of the wall just before a person's blow lands. No blow of his own replaces it.
-  spec is_asked_for = result is not none and old @asked_count == old @repairman.blows.size
+  spec is_asked_for = result?.owner == :person
   claim if is_asked_for {
     @snapshot is some(earlier) and identical(earlier.wall, old @wall)
   } else {
     identical(@snapshot, old @snapshot)
   }
 
-  claim @asked_count == old @asked_count - Int(is_asked_for)
+  claim @asked_count() == old @asked_count() - Int(is_asked_for)
 
   // He adds a blow of his own only while he works alone, and none of a person's is waiting.
   claim @works_alone == old @works_alone
-  claim if not @works_alone or old @asked_count > 0 {
+  claim if not @works_alone or old @asked_count() > 0 {
     if result is some(blow) {
       old @repairman.blows == [blow] + @repairman.blows
     } else {
@@ -246,14 +239,8 @@ pub fn World.tick(edit self, settings: Settings) -> ignorable Blow? {
   @happenings.clear()
   if @works_alone { @rounds.tick(edit @repairman, @tallies) }
   landing = @repairman.tick(@televisions)
-
-  // If fewer blows are waiting than a person has asked for, the one that's landing is theirs.
-  if @repairman.blows.size < @asked_count {
-    @asked_count -= 1
-    @take_snapshot()
-  }
-
-  if landing is some(blow) { @land(blow, settings) }
+  if landing?.owner == :person { @take_snapshot() }
+  if landing?.blow is some(blow) { @land(blow, settings) }
   for edit burst in @bursts { burst.age += 1 }
   @bursts.retain(burst => burst.age < burst_ticks)
   if edit @flourish is some(show) { show.age += 1 }
@@ -274,12 +261,16 @@ pub spec fn World.is_idle_for(self, ticks: Int) -> Bool {
 }
 
 // Whether the blows that were waiting still are, in the same order, and ahead of any new ones.
-pub spec fn are_still_waiting(before: [Blow], after: [Blow]) -> Bool {
+pub spec fn are_still_waiting(before: [OwnedBlow], after: [OwnedBlow]) -> Bool {
   after.size >= before.size and after[..before.size] == before
 }
 
 // The same, except that the first may have landed.
-pub spec fn are_landed_or_waiting(before: [Blow], landed: Blow?, after: [Blow]) -> Bool {
+pub spec fn are_landed_or_waiting(
+  before: [OwnedBlow],
+  landed: OwnedBlow?,
+  after: [OwnedBlow],
+) -> Bool {
   are_still_waiting(before, if landed is some(blow) { [blow] + after } else { after })
 }
 

@@ -8,7 +8,7 @@ test "he's proud for a moment when a picture comes whole, and not before" {
   world.obey(:work_alone(false))
   while score_of(world.tallies).whole == 0 {
     expect world.repairman.pride == 0
-    world.repairman.strike(60)
+    world.repairman.strike(60, :himself)
     run(edit world, 90)
   }
 

@@ -17,9 +17,13 @@ pub data Target { set: SetId, offset: Offset = 0 }
 
 pub fn Target.place(self, televisions: [Television]) -> Vec2 { televisions[@set].top(F32(@offset)) }
 
+// A blow is a person's if they asked for it, and his own if it comes from his rounds.
+pub type Owner = person | himself
+pub data OwnedBlow { blow: Blow, owner: Owner }
+
 type Arm = free | swinging(ticks_left: Int) | recoiling(on: Target, ticks_left: Int)
 
-// `blows` are those that he's been asked for and hasn't yet landed. He stands on `side` of a set.
+// `blows` are those that he has taken on and hasn't yet landed. He stands on `side` of a set.
 // `effort`, `wince`, `pride` and `triumph` run from 0 to 1.
 pub type Repairman {
   pub readonly target: Target = Target { set: news, offset: -70 },
@@ -31,7 +35,7 @@ pub type Repairman {
   pub readonly wince: F32 = 0,
   pub readonly pride: F32 = 0,
   pub readonly triumph: F32 = 0,
-  pub readonly blows: List<Blow> = [],
+  pub readonly blows: List<OwnedBlow> = [],
   admiring_ticks: Int = 0,
   exulting_ticks: Int = 0,
   wound_ticks: Int? = none,
@@ -71,31 +75,36 @@ pub fn Repairman.force(self) -> Force? {
   (least_force + (ticks - click_ticks) * 5 / 6).clamp(least_force, most_force)
 }
 
-pub fn Repairman.let_fly(edit self) {
+// A person ends their press. Returns whether he takes on a blow.
+pub fn Repairman.let_fly(edit self) -> ignorable Bool {
   claim if old @force() is some(force) {
-    has_taken_on(old self, force, self)
+    has_taken_on(old self, force, :person, self)
   } else {
     @blows == old @blows
   }
 
-  if @force() is some(force) { @strike(force) }
+  claim result == (@blows.size > old @blows.size)
+
+  if @force() is some(force) { @strike(force, :person) } else { false }
 }
 
-pub fn Repairman.strike(edit self, force: Force) {
-  claim has_taken_on(old self, force, self)
+// Returns whether he takes the blow on.
+pub fn Repairman.strike(edit self, force: Force, owner: Owner) -> ignorable Bool {
+  claim has_taken_on(old self, force, owner, self)
+  claim result == (@blows.size > old @blows.size)
 
   @relax()
-  if @blows.size < most_waiting {
-    @blows.push(Blow { set: @target.set, offset: @target.offset, force })
-  }
+  if @blows.size >= most_waiting { return false }
+  @blows.push(OwnedBlow { blow: Blow { set: @target.set, offset: @target.offset, force }, owner })
+  true
 }
 
 // A blow goes to the back of the line, aimed where he's pointed, unless three are waiting already.
-spec fn has_taken_on(before: Repairman, force: Force, after: Repairman) -> Bool {
+spec fn has_taken_on(before: Repairman, force: Force, owner: Owner, after: Repairman) -> Bool {
   blow = Blow { set: before.target.set, offset: before.target.offset, force }
   after.force() is none
     and if before.blows.size < 3 {
-      after.blows == before.blows + [blow]
+      after.blows == before.blows + [OwnedBlow { blow, owner }]
     } else {
       after.blows == before.blows
     }
@@ -130,7 +139,7 @@ pub fn Repairman.is_busy(self) -> Bool {
 // ## Moving
 
 // Returns the blow that lands in this tick, if one does.
-pub fn Repairman.tick(edit self, televisions: [Television]) -> Blow? {
+pub fn Repairman.tick(edit self, televisions: [Television]) -> OwnedBlow? {
   // He only lands the blow that has waited longest, and it stops waiting just when it lands.
   claim if result is some(blow) { old @blows == [blow] + @blows } else { @blows == old @blows }
   claim @wound_ticks == (old @wound_ticks).map(ticks => ticks + 1)
@@ -156,7 +165,7 @@ fn Repairman.change_mood(edit self) {
 // He finishes the blows that he's been asked for before he follows the pointer again.
 fn Repairman.destination(self) -> Target {
   if @arm is :recoiling(on, _) { return on }
-  blow = @blows.first() else return @target
+  blow = @blows.first()?.blow else return @target
   Target { set: blow.set, offset: blow.offset }
 }
 
@@ -183,12 +192,12 @@ fn Repairman.move_fist(edit self, place: Vec2) {
   }
 }
 
-fn Repairman.swing(edit self, has_arrived: Bool) -> Blow? {
+fn Repairman.swing(edit self, has_arrived: Bool) -> OwnedBlow? {
   match @arm {
     :free => if has_arrived and not @blows.is_empty() { @arm = :swinging(swing_ticks) }
     :swinging(0) => {
       @arm = :recoiling(@destination(), recoil_ticks)
-      if heft_of(@blows[0].force) == :wallop { (@wince, @admiring_ticks) = (1, 0) }
+      if heft_of(@blows[0].blow.force) == :wallop { (@wince, @admiring_ticks) = (1, 0) }
       return @blows.remove(0)
     }
     :swinging(ticks_left) => @arm = :swinging(ticks_left - 1)

@@ -9,7 +9,7 @@ fn Repairman.work(edit self, ticks: Int) -> List<Blow> {
   televisions = List.filled_by(12, set => Television.new(set, models[set], blank, Shelves.new()))
   var landed = List<Blow>()
   for _ in 0..ticks {
-    if @tick(televisions) is some(blow) { landed.push(blow) }
+    if @tick(televisions) is some(landing) { landed.push(landing.blow) }
   }
 
   landed
@@ -30,9 +30,9 @@ test "the longer he winds up, the harder he hits" {
 test "each blow lands where it was aimed, though the pointer has moved on" {
   var man = Repairman.new()
   man.aim_at(Target { set: 3, offset: 100 })
-  man.strike(30)
+  man.strike(30, :person)
   man.aim_at(Target { set: 8, offset: -5 })
-  man.strike(90)
+  man.strike(90, :person)
   man.aim_at(Target { set: 1 })
   expect man.work(200)
     == [Blow { set: 3, offset: 100, force: 30 }, Blow { set: 8, offset: -5, force: 90 }]
@@ -50,7 +50,7 @@ test "a wind-up that's called off lands nothing" {
 fn forces_landed(ticks_apart: Int) -> List<Int> {
   var man = Repairman.new(), landed = List<Blow>()
   for force in 21..=40 {
-    man.strike(force)
+    man.strike(force, :person)
     landed += man.work(ticks_apart)
   }
 
@@ -79,7 +79,7 @@ test "he lands a blow within a second and a half, however far he has to ride" {
     for offset in [-120, 0, 120] {
       var rider = copy man
       rider.aim_at(Target { set, offset })
-      rider.strike(20)
+      rider.strike(20, :person)
       expect rider.work(90) == [Blow { set, offset, force: 20 }]
     }
   }

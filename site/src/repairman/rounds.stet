@@ -54,7 +54,7 @@ pub fn Rounds.resume(edit self) { @wait_ticks = 0 }
 pub fn Rounds.tick(edit self, edit man: Repairman, tallies: [Tally]) {
   if @planned is some(force) {
     if (man.force() else force) < force { return }
-    man.strike(force)
+    man.strike(force, :himself)
     (@planned, @wait_ticks) = (none, wait_for_grains)
   } else if man.is_busy() {
     return
