@@ -54,16 +54,18 @@ pub fn Visit.obey(edit self, order: Order) {
     identical(@world().wall, was.wall) and identical(@world().snapshot, was.snapshot)
   }
 
-  // The switch for working alone is the shop's, wherever it's flipped. That cuts his wait short, so
-  // the shop also has to hear of his coming back, which starts it again.
-  if edit @attempt is some(attempt) and order is not :work_alone(_) | :back_to_shop {
-    attempt.obey(order)
-  } else {
-    @shop.obey(order)
+  match order {
+    :open_job(job) => @change_wall(Attempt.new(job))
+    :back_to_shop => @change_wall(none)
+    :work_alone(_) => @shop.obey(order)  // This switch is the shop's, wherever it's flipped.
+    else => if edit @attempt is some(attempt) { attempt.obey(order) } else { @shop.obey(order) }
   }
+}
 
-  if order is :open_job(job) { @attempt = Attempt.new(job) }
-  if order is :back_to_shop { @attempt = none }
+// Any attempt that was in hand is thrown away, with its blows.
+fn Visit.change_wall(edit self, take attempt: Attempt?) {
+  @shop.stand_down()
+  @attempt = attempt
 }
 
 // The sliders are the shop's. Returns a finish in the one tick in which a job is done.

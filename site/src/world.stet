@@ -60,10 +60,11 @@ pub type World {
   claim every pub method except [obey] {
     before Repairman.strike(_, force, _) { old @rounds.is_his_wall or heft_of(force) == :tap }
   }
-  // Only an order or a tick can change the waiting blows or the snapshot, and each claims just how.
-  claim every pub method except [obey, tick] {
-    @repairman.blows == old @repairman.blows and identical(@snapshot, old @snapshot)
+  // Only these methods can change the waiting blows or the snapshot, and each claims just how.
+  claim every pub method except [obey, stand_down, tick] {
+    @repairman.blows == old @repairman.blows
   }
+  claim every pub method except [obey, tick] { identical(@snapshot, old @snapshot) }
 
 pub fn World.new() -> World {
   claim result.rounds.is_his_wall and not result.can_take_back()
@@ -100,7 +101,12 @@ pub fn World.focus(self) -> Vec2 {
   vec2(x, resting_top(sets.shelf_of(@watched), x) - 130)
 }
 
+// ## Orders
+
+// Leaving this wall for another is up to the Visit.
 pub fn World.obey(edit self, order: Order) {
+  require not order.is_leaving()
+
   // Taking back calls off a person's waiting blows. If there are none, it puts the wall back, once.
   spec is_calling_off = order is :take_back and old @asked_count() > 0
   spec is_going_back = order is :take_back and not is_calling_off and old @snapshot is not none
@@ -130,8 +136,8 @@ pub fn World.obey(edit self, order: Order) {
   spec is_taken = is_blow and old @repairman.blows.size < 3
   claim @rounds.is_his_wall == (old @rounds.is_his_wall and not is_taken)
 
-  // Only leaving the wall, or taking back, makes him forget a blow.
-  claim if order.is_leaving() or is_calling_off or is_going_back {
+  // Only taking back makes him forget a blow.
+  claim if is_calling_off or is_going_back {
     @repairman.blows.is_empty() and @repairman.force() is none
   } else {
     are_still_waiting(old @repairman.blows, @repairman.blows)
@@ -139,7 +145,7 @@ pub fn World.obey(edit self, order: Order) {
       and @asked_count() == old @asked_count() + Int(is_taken)
   }
 
-  if order is :take_back and not @can_take_back() { return }
+  if order is :take_back { return @take_back() }
   @rounds.interrupt(edit @repairman)
   match order {
     :point(place) => @repairman.aim_at(target_at(place))
@@ -154,11 +160,7 @@ pub fn World.obey(edit self, order: Order) {
       @works_alone = is_allowed
       @rounds.resume()
     }
-    :take_back => {
-      if @asked_count() == 0 { @put_wall_back() }
-      @repairman.down_tools()
-    }
-    :open_job(_) | :back_to_shop => @repairman.down_tools()
+    :take_back | :open_job(_) | :back_to_shop => never
   }
 }
 
@@ -168,6 +170,17 @@ fn World.turn_to(edit self, target: Target) {
   @watched = target.set
 }
 
+// He drops any press and every waiting blow, and starts his ten seconds' wait again.
+pub fn World.stand_down(edit self) {
+  claim @is_idle_for(600) and @repairman.force() is none
+  claim identical(@wall, old @wall) and @watched == old @watched
+
+  @rounds.interrupt(edit @repairman)
+  @repairman.down_tools()
+}
+
+// ## Taking back
+
 // How many of a person's blows are waiting.
 pub fn World.asked_count(self) -> Int {
   @repairman.blows.count(waiting => waiting.owner == :person)
@@ -175,6 +188,12 @@ pub fn World.asked_count(self) -> Int {
 
 // Whether a person has a blow to call off, or one to take back.
 pub fn World.can_take_back(self) -> Bool { @asked_count() > 0 or @snapshot is not none }
+
+fn World.take_back(edit self) {
+  if not @can_take_back() { return }
+  if @asked_count() == 0 { @put_wall_back() }
+  @stand_down()
+}
 
 fn World.take_snapshot(edit self) {
   if @snapshot.take() is some(stale) { engine.discard(stale.wall) }

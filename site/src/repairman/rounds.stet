@@ -37,7 +37,7 @@ pub type Rounds {
 
 pub fn Rounds.new() -> Rounds { Rounds {} }
 
-// A person has taken over, so he drops what he was about to do.
+// A person has taken over, so he drops what he was about to do, and waits ten seconds for them.
 pub fn Rounds.interrupt(edit self, edit man: Repairman) {
   if @planned.take() is not none { man.relax() }
   (@wait_ticks, @is_done) = (wait_for_person, false)
