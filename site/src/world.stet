@@ -101,6 +101,11 @@ pub fn World.focus(self) -> Vec2 {
   vec2(x, resting_top(sets.shelf_of(@watched), x) - 130)
 }
 
+pub fn World.celebrate(edit self, stars: Stars) {
+  @flourish = Flourish { stars }
+  @repairman.exult()
+}
+
 // ## Orders
 
 // Leaving this wall for another is up to the Visit.
@@ -209,10 +214,12 @@ fn World.put_wall_back(edit self) {
   @tallies = engine.tallies(@wall)
 }
 
+// ## Ticking
+
 // Returns the blow that lands in this tick, if one does.
 pub fn World.tick(edit self, settings: Settings) -> ignorable OwnedBlow? {
   // The wall is ticked once, and struck by the blow that the repairman lands, and by no other.
-  claim Wall.tick.calls.size == 1 and Wall.strike.calls.size <= 1
+  claim Wall.tick.calls.size == 1
   claim before Wall.tick(_, sliders) { sliders == settings }
   claim before Wall.strike(_, blow, springiness) {
     last Repairman.tick returned landed
@@ -221,7 +228,6 @@ pub fn World.tick(edit self, settings: Settings) -> ignorable OwnedBlow? {
   }
 
   claim after Repairman.tick(_, _) returned some(_) { Wall.strike called }
-
   claim Wall.strike.calls.size == Int(result is not none)
 
   // Whether or not he works alone, he forgets no blow that's waiting.
@@ -258,21 +264,56 @@ pub fn World.tick(edit self, settings: Settings) -> ignorable OwnedBlow? {
   @happenings.clear()
   if @works_alone { @rounds.tick(edit @repairman, @tallies) }
   landing = @repairman.tick(@televisions)
-  if landing?.owner == :person { @take_snapshot() }
-  if landing?.blow is some(blow) { @land(blow, settings) }
+  if landing is some(owned) { @land(owned, settings) }
+  @age_effects()
+  @shake_furniture(settings)
+  @move_grains(settings)
+  landing
+}
+
+fn World.land(edit self, landing: OwnedBlow, settings: Settings) {
+  OwnedBlow { blow, owner } = landing
+  if owner == :person { @take_snapshot() }
+  engine.strike(edit @wall, blow, settings.springiness)
+  @happenings.push(:blow(blow.force))
+  if @watched != @repairman.target.set { @watched = blow.set }
+  at = Target { set: blow.set, offset: blow.offset }.place(@televisions)
+  @bursts.push(Burst { at, force: blow.force, facing: @repairman.facing() })
+}
+
+fn World.age_effects(edit self) {
   for edit burst in @bursts { burst.age += 1 }
   @bursts.retain(burst => burst.age < burst_ticks)
   if edit @flourish is some(show) { show.age += 1 }
   if @flourish?.age == flourish_ticks { @flourish = none }
+}
+
+fn World.shake_furniture(edit self, settings: Settings) {
   shocks = engine.shocks(@wall)
   @shelves.tick(shocks, settings.springiness)
   for edit television in @televisions { television.tick(shocks, @shelves, settings) }
   for edit thing in @things { thing.tick(shocks, settings) }
+}
+
+fn World.move_grains(edit self, settings: Settings) {
   engine.tick(edit @wall, settings)
   before = replace(edit @tallies, engine.tallies(@wall))
   @take_stock(before)
-  landing
 }
+
+fn World.take_stock(edit self, before: [Tally]) {
+  for set, tally in @tallies {
+    @televisions[set].play(tally)
+    if tally.is_whole() and not before[set].is_whole() {
+      @happenings.push(:mended(set))
+      @repairman.admire()
+    }
+  }
+
+  if @tallies.all(tally => tally.is_whole()) { @repairman.admire() }
+}
+
+// ## Words for the claims
 
 // Whether he has no blow in hand, and at least this many ticks to wait before he plans one.
 pub spec fn World.is_idle_for(self, ticks: Int) -> Bool {
@@ -291,29 +332,4 @@ pub spec fn are_landed_or_waiting(
   after: [OwnedBlow],
 ) -> Bool {
   are_still_waiting(before, if landed is some(blow) { [blow] + after } else { after })
-}
-
-pub fn World.celebrate(edit self, stars: Stars) {
-  @flourish = Flourish { stars }
-  @repairman.exult()
-}
-
-fn World.take_stock(edit self, before: [Tally]) {
-  for set, tally in @tallies {
-    @televisions[set].play(tally)
-    if tally.is_whole() and not before[set].is_whole() {
-      @happenings.push(:mended(set))
-      @repairman.admire()
-    }
-  }
-
-  if @tallies.all(tally => tally.is_whole()) { @repairman.admire() }
-}
-
-fn World.land(edit self, blow: Blow, settings: Settings) {
-  engine.strike(edit @wall, blow, settings.springiness)
-  @happenings.push(:blow(blow.force))
-  if @watched != @repairman.target.set { @watched = blow.set }
-  at = Target { set: blow.set, offset: blow.offset }.place(@televisions)
-  @bursts.push(Burst { at, force: blow.force, facing: @repairman.facing() })
 }

@@ -74,7 +74,6 @@ pub fn Wall.duplicate(self) -> Wall {
 
 pub fn Wall.strike(edit self, blow: Blow, springiness: Percent) {
   claim @grains == old @grains
-  claim @shocks.size == old @shocks.size + 1 and @shocks[@shocks.size - 1].blow == blow
   claim @shocks == old @shocks + [Shock.new(blow, springiness, @blow_count)]
 
   @blow_count = @blow_count +% 1
