@@ -24,17 +24,6 @@ pub type Order =
 // Whether it takes him away from the wall that he's at. Opening the same job starts it again.
 pub fn Order.is_leaving(self) -> Bool { self is :open_job(_) | :back_to_shop }
 
-// What an order comes to while the shop is paused. No blow is saved up for later, but he has to
-// keep up with the press, or it would land on the wrong set, and the switch has to mean what it
-// shows.
-pub fn while_paused(order: Order) -> Order? {
-  match order {
-    :let_fly | :relax => :relax
-    :point(_) | :wind_up | :work_alone(_) | :open_job(_) | :back_to_shop => order
-    :step(_, _) | :go_to(_) | :nudge(_) | :strike(_) | :take_back => none
-  }
-}
-
 // The set that a place belongs to. A plank goes with the sets that stand on it.
 pub fn target_at(place: Vec2) -> Target {
   var shelf = 0

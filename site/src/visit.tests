@@ -1,5 +1,5 @@
 import shading { vec2 }
-import ./controls { while_paused }
+import ./input/input { while_paused }
 import ./jobs/attempt { Standing }
 import ./jobs/job { Job }
 import ./rules/dice { Dice }

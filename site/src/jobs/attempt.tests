@@ -1,4 +1,4 @@
-import ../page/keys
+import ../input/keys
 import ../repairman/repairman { Target }
 import ../rules/sets { cartoon, cooking_show, football, news, test_card }
 import ../rules/tally { Score, score_of }

@@ -1,17 +1,15 @@
 // The job book, which lies open over the shop.
 import fields
 import extra/data_table
-import widgets/dialog
-import ../controls { Order }
+import ../input/double_clicks { Overlay }
+import ../input/order_button { OrderButton }
 import ../jobs/job { Job, Stars }
-import ./order_button { OrderButton }
-import ./presses
 import ./record
 
 data Entry { job: Job, par: Int, best: Int?, stars: Stars? }
 Entry is fields.Fields
 
-pub view Book(on.order: Order, on.close) {
+pub view Book(on.close) {
   live columns = [
     data_table.column("job", "Job", sortable: false),
     data_table.column("par", "Par", sortable: false, numeric: true),
@@ -25,30 +23,7 @@ pub view Book(on.order: Order, on.close) {
 
   live table = data_table.table(@entries, entry => entry.job.name, @columns)
 
-  // A click outside the book closes it.
-  <dialog.Dialog
-    class="book light"
-    aria-label="Job book"
-    on.click={
-      if event.target_is_self and not presses.is_inside(event) {
-        presses.ignore_second_click(event)
-      }
-    }
-    on.close={on.close()}
-  >
-    <header>
-      <h2>"Job book"</h2>
-      <button
-        type="button"
-        class="small"
-        on.click={
-          presses.ignore_second_click(event)
-          on.close()
-        }
-      >
-        "Close"
-      </button>
-    </header>
+  <Overlay class="book light" title="Job book" on.close={on.close()}>
     <data_table.Table table={@table} label="Jobs" cards={false}>
       view cell(entry, field) {
         match field {
@@ -58,7 +33,7 @@ pub view Book(on.order: Order, on.close) {
               class="row-link link"
               autofocus={entry.job == Job.all[0]}
               order={:open_job(entry.job)}
-              on.order={on.order(value)}
+              on.given={on.close()}
             >
               {entry.job.title}
             </OrderButton>
@@ -73,7 +48,7 @@ pub view Book(on.order: Order, on.close) {
     if record.is_unsaved {
       <small>"This browser can't keep your bests for another visit."</small>
     }
-  </dialog.Dialog>
+  </Overlay>
 }
 
 pub view StarRow(earned: Int) {

@@ -1,6 +1,6 @@
 // The counter under the picture, which has the sliders and the count of what's mended.
 import browser
-import ../controls { Order }
+import ../input/input
 import ../rules/settings { Percent, Settings }
 import ../rules/sets
 import ../rules/tally { Score }
@@ -17,7 +17,7 @@ pub var sliders = Settings {}
 pub var is_close_up = window.inner_width < 700 or window.inner_height < 450
 
 // The children show only in the close-up.
-pub view Counter(score: Score, ticket: Str, locked: Settings?, children: view(), on.order: Order) {
+pub view Counter(score: Score, ticket: Str, locked: Settings?, children: view()) {
   var works_alone = true
   var has_sound = false
 
@@ -54,7 +54,7 @@ pub view Counter(score: Score, ticket: Str, locked: Settings?, children: view(),
       <Switch
         label="Works alone"
         is_on={edit @works_alone}
-        on.change={on.order(:work_alone(checked))}
+        on.change={input.give(:work_alone(checked))}
       />
       <Switch label="Close-up" is_on={edit @is_close_up}/>
       <Switch label="Sound" is_on={edit @has_sound} on.change={sound.switch(checked)}/>

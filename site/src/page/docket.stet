@@ -1,12 +1,11 @@
 // The docket above the picture, which has the job in hand. In the shop it has just two buttons.
 import icons { Icon }
-import ../controls { Order }
+import ../input/order_button { OrderButton }
 import ../jobs/attempt { Standing }
 import ./book { Book, StarRow }
-import ./order_button { OrderButton }
 import ./record
 
-pub view Docket(standing: Standing?, can_take_back: Bool, on.order: Order) {
+pub view Docket(standing: Standing?, can_take_back: Bool) {
   var is_book_open = false
 
   <header class="docket" class.in-job={standing is not none}>
@@ -17,39 +16,22 @@ pub view Docket(standing: Standing?, can_take_back: Bool, on.order: Order) {
     }
     <div class="buttons">
       if standing is some(now) {
-        <OrderButton class="small" order={:open_job(now.job)} on.order={on.order(value)}>
-          "Start again"
-        </OrderButton>
-        <OrderButton class="small" order={:back_to_shop} on.order={on.order(value)}>
-          "Back to the shop"
-        </OrderButton>
+        <OrderButton class="small" order={:open_job(now.job)}>"Start again"</OrderButton>
+        <OrderButton class="small" order={:back_to_shop}>"Back to the shop"</OrderButton>
       }
       <button class="small" aria-haspopup="dialog" on.click={@is_book_open = true}>
         <Icon name={icons.book_open}/>"Job book"
       </button>
-      <OrderButton
-        class="small"
-        disabled={not can_take_back}
-        order={:take_back}
-        on.order={on.order(value)}
-      >
+      <OrderButton class="small" disabled={not can_take_back} order={:take_back}>
         <Icon name={icons.undo_2}/>"Take it back"
       </OrderButton>
     </div>
   </header>
-  if @is_book_open {
-    <Book
-      on.order={
-        @is_book_open = false
-        on.order(value)
-      }
-      on.close={@is_book_open = false}
-    />
-  }
+  if @is_book_open { <Book on.close={@is_book_open = false}/> }
 }
 
 // It lies on the shop's floor, and leaves the sets free to be struck.
-pub view Verdict(standing: Standing?, on.order: Order) {
+pub view Verdict(standing: Standing?) {
   <div class="verdict" role="status">
     if standing is some(now) and now.is_done {
       <p>
@@ -58,9 +40,7 @@ pub view Verdict(standing: Standing?, on.order: Order) {
         if record.is_new_best { <b>" A new best!"</b> }
       </p>
       if now.job.next() is some(next) {
-        <OrderButton class="small primary" order={:open_job(next)} on.order={on.order(value)}>
-          "Next job"
-        </OrderButton>
+        <OrderButton class="small primary" order={:open_job(next)}>"Next job"</OrderButton>
       }
     }
   </div>

@@ -1,5 +1,6 @@
 // What he does unasked, on his own wall and on a person's.
-import ../controls { Order, while_paused }
+import ../controls { Order }
+import ../input/input { while_paused }
 import ../rules/sets { football, news }
 import ../rules/shock { Heft }
 import ../rules/tally { score_of }

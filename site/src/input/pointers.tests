@@ -1,10 +1,9 @@
-import shading { vec2 }
-import ./controls { while_paused }
-import ./rules/dice { Dice }
-import ./rules/shock { Blow }
-import ./world { World }
-import ./test_helpers/ticking { run }
-import ./test_helpers/places { place_on }
+import ../rules/dice { Dice }
+import ../rules/shock { Blow }
+import ../world { World }
+import ./input { while_paused }
+import ../test_helpers/ticking { run }
+import ../test_helpers/places { place_on }
 
 data Press { pointer: Int, set: Int, ticks: Int = 0 }
 
@@ -32,7 +31,7 @@ test "a blow lands just when the latest press ends, where it is, and as hard as 
       :cancel,
     ]
     gesture = gestures[dice.between(0, 6)]
-    orders = pointers.hear(pointer, gesture, 0)
+    orders = pointers.hear(pointer, gesture)
     heeded = if is_paused { orders.filter_map(while_paused) } else { orders }
     for order in heeded { world.obey(order) }
 
@@ -51,34 +50,4 @@ test "a blow lands just when the latest press ends, where it is, and as hard as 
   }
 
   expect blow_count > 30
-}
-
-type Step = down | move | up | cancel | click_a_button
-
-// Each step comes up to a quarter of a second after the last, and is by one of two pointers.
-test "presses in the half second after a click might as well not have been made" (
-  steps: List<(Step, Bool, u8)>,
-) {
-  var pointers = Pointers.new(), spared = Pointers.new(), is_early = [false, false]
-  var now = 0.0, clicked_at = -500.0
-  for (step, is_second, delay) in steps {
-    (pointer, place) = (Int(is_second), vec2(F32(delay), 0))
-    now += F64(delay)
-    gesture: Gesture = match step {
-      :down => :down(place)
-      :move => :move(place)
-      :up => :up
-      :cancel => :cancel
-      :click_a_button => {
-        clicked_at = now
-        pointers.ignore_until(now + 500)
-        continue
-      }
-    }
-
-    if step == :down { is_early[pointer] = now - clicked_at < 500 }
-    due = if is_early[pointer] { [] } else { spared.hear(pointer, gesture, now) }
-    expect pointers.hear(pointer, gesture, now) == due
-    if step is :up | :cancel { is_early[pointer] = false }
-  }
 }

@@ -16,6 +16,23 @@ pub const commands: List<Command<Order>> = [
   Command { id: Order.take_back, label: "Take it back", keys: "z" },
 ]
 
+var listener = shortcuts.Listener()
+
+// A key that's held repeats, but not on a wall other than the one where it went down, or once a
+// blow has been taken back. So a Z that calls off some blows can't go on to undo another.
+var may_repeat = true
+
+pub fn hear(event: KeyEvent) -> Order? {
+  if not event.repeat { @may_repeat = true }
+  order = try @listener.press(event, commands)
+  if @may_repeat { order } else { none }
+}
+
+// This sees every order, whether it came from a key or a button.
+pub fn note_order(order: Order) {
+  if order.is_leaving() or order is :take_back { @may_repeat = false }
+}
+
 test "the keys 1, 2 and 3 give a tap, a thump and a wallop, and no other key strikes" {
   blows = commands.filter_map(command => {
     :strike(force) = command.id else return none
