@@ -7,6 +7,7 @@ import ./camera { Camera }
 import ./input/input
 import ./input/picture { Picture }
 import ./jobs/attempt { Standing }
+import ./pacer { Pacer }
 import ./page/counter { Counter }
 import ./page/docket { Docket, Verdict }
 import ./page/record
@@ -19,7 +20,6 @@ import ./scene
 import ./visit { Visit }
 
 const config = site.Config { wasm: ["site/src/engine"] }
-const tick_seconds = 1.0 / 60.0
 
 var screen: HTMLCanvasElement? = none
 var has_gpu: Bool? = none
@@ -43,45 +43,50 @@ task find_gpu {
   }
 }
 
-// The world keeps nothing on the GPU, so it just waits while there's none, and no grain is lost.
 task play {
   run while @screen is some(canvas)
 
   var visit = Visit.new(), lens = Camera.new()
-  var last_frame = await Window.next_frame(), unspent = tick_seconds / 4.0
+  var pace = Pacer.new(await Window.next_frame())
   loop {
     now = await Window.next_frame()
-
-    // Ticks are all the same length. A hidden tab gets no frames, so the gap is limited.
-    unspent = min(unspent + (now - last_frame) / 1000.0, 6.25 * tick_seconds)
-    last_frame = now
-    if unspent < tick_seconds { continue }
-
+    pace.note_frame(now)
+    if not pace.is_tick_due() { continue }
     if @has_gpu != true {
-      given = input.take_while_paused()
-      for order in given { visit.obey(order) }
-      if given.any(order => order.is_leaving()) { report(visit) }
+      stand_by(edit visit)
       continue
     }
 
-    input.deliver(given => {
-      for order in given { visit.obey(order) }
-      while unspent >= tick_seconds {
-        if visit.tick(counter.sliders) is some(finish) { record.enter(finish) }
-        sound.play(visit.world())
-        lens.tick(visit.world().focus(), counter.is_close_up)
-        unspent -= tick_seconds
-      }
-
+    input.deliver(orders => {
+      for order in orders { visit.obey(order) }
+      for _ in 0..pace.take_ticks() { tick(edit visit, edit lens) }
       report(visit)
-      graphics.resize_to_display(canvas)
-      shown = lens.view(F32(canvas.width) / F32(max(canvas.height, 1)))
-      picture.note_shown(shown)
-      scene.draw(visit.world(), @marked, canvas, shown)
+      draw(visit, lens, canvas)
     })
   }
 }
 
+// The world keeps nothing on the GPU, so it just waits while there's none, and no grain is lost.
+fn stand_by(edit visit: Visit) {
+  orders = input.take_while_paused()
+  for order in orders { visit.obey(order) }
+  if orders.any(order => order.is_leaving()) { report(visit) }
+}
+
+fn tick(edit visit: Visit, edit lens: Camera) {
+  if visit.tick(counter.sliders) is some(finish) { record.enter(finish) }
+  sound.play(visit.world())
+  lens.tick(visit.world().focus(), counter.is_close_up)
+}
+
+fn draw(visit: Visit, lens: Camera, canvas: HTMLCanvasElement) {
+  graphics.resize_to_display(canvas)
+  shown = lens.view(F32(canvas.width) / F32(max(canvas.height, 1)))
+  picture.note_shown(shown)
+  scene.draw(visit.world(), @marked, canvas, shown)
+}
+
+// Brings the page's words and buttons up to date.
 fn report(visit: Visit) {
   @score = score_of(visit.world().tallies)
   @ticket_text = ticket_in(visit.world())
