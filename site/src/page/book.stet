@@ -45,7 +45,7 @@ pub view Book(on.close) {
         }
       }
     </data_table.Table>
-    if record.is_unsaved {
+    if not record.are_bests_safe() {
       <small>"This browser can't keep your bests for another visit."</small>
     }
   </Overlay>

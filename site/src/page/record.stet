@@ -8,10 +8,15 @@ live saved = storage.records<Finish>("bests", shows_notice: false)
 // Whether the latest job to be done was a new best.
 pub var is_new_best = false
 
-// Storage that was refused as the page opened stays `is_unavailable`, even once it has saved a
-// best.
-live has_saved_all = @saved.is_saved and not @saved.all.is_empty()
-pub live is_unsaved = @saved.has_failed or (@saved.is_unavailable and not @has_saved_all)
+// Whether the bests will be there on another visit.
+pub fn are_bests_safe() -> Bool {
+  if @saved.has_failed { return false }
+
+  // Storage that was refused as the page opened stays `is_unavailable`, even once it works. So it's
+  // trusted only when there are bests, and it has taken them all.
+  if @saved.is_unavailable { return @saved.all.size > 0 and @saved.is_saved }
+  true
+}
 
 pub fn best(job: Job) -> Int? { best_of(@saved.all.values(), job) }
 
