@@ -2,13 +2,10 @@
 import browser
 import ../input/input
 import ../rules/settings { Percent, Settings }
-import ../rules/sets
 import ../rules/tally { Score }
+import ./scoreboard { Scoreboard }
 import ./sound
 import ./ticket { longest_ticket }
-
-// A narrow phone breaks the line only between the figures.
-const longest_figures = "10,000\u{a0}home\u{a0}· 10,000\u{a0}loose\u{a0}· 10,000\u{a0}astray"
 
 // These are the shop's. A job has its own, which are locked.
 pub var sliders = Settings {}
@@ -22,16 +19,7 @@ pub view Counter(score: Score, ticket: Str, locked: Settings?, children: view())
   var has_sound = false
 
   <footer class="counter">
-    <div class="score">
-      <strong role="status" data-longest="10 of 12 pictures whole">
-        "{score.whole} of {sets.count} pictures whole"
-      </strong>
-      <small data-longest={longest_figures}>
-        <span>"{score.held.with_commas()} home ·"</span> " "
-        <span>"{score.loose.with_commas()} loose ·"</span> " "
-        <span>"{score.strays.with_commas()} astray"</span>
-      </small>
-    </div>
+    <Scoreboard score={score}/>
     <div class="hint">
       <p>
         "Click to tap. " <b>"Hold and let go"</b> " to thump. Hold longer to wallop."

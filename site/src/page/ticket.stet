@@ -15,10 +15,22 @@ pub fn ticket_in(world: World) -> Text {
 // No ticket takes more room than this one.
 pub const longest_ticket: Text = longest()
 
+// What counts is the number of digits, and no digit is wider than a 0. A set can hold all 33,792
+// grains of the other eleven as strays, and have all 3,072 of its own away.
+const widest_strays = 30_000
+const widest_away = 3000
+
 fn longest() -> Text {
   titles = listings.programs().map(program => program.title)
   title = titles.max_by(each_title => each_title.size) else panic("there are twelve programs")
-  "{ticket_for(title, Tally { strays: 30_000 })} {whereabouts(3000, title)}"
+  "{ticket_for(title, Tally { strays: widest_strays })} {whereabouts(widest_away, title)}"
+}
+
+test "the ticket has room for the most strays, and for all of a set's own to be away" {
+  for title in listings.programs().map(program => program.title) {
+    line = "{ticket_for(title, Tally { strays: 33_792 })} {whereabouts(3072, title)}"
+    expect line.size <= longest_ticket.size
+  }
 }
 
 fn ticket_for(title: Str, tally: Tally) -> Text {
