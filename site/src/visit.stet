@@ -39,7 +39,7 @@ pub fn Visit.obey(edit self, order: Order) {
   }
 
   // Whatever was done in a job, his ten seconds in the shop are all still to come.
-  claim if order is :back_to_shop { @shop.is_idle_for(600) }
+  claim if order is :back_to_shop { @shop.is_idle_for(600) and @shop.repairman.force() is none }
 
   // Only leaving the wall, or taking back, makes him forget a blow.
   spec was = (old self).world()

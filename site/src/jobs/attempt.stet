@@ -21,7 +21,8 @@ pub type Attempt { pub readonly world: World, pub readonly standing: Standing }
 
 pub fn Attempt.new(job: Job) -> Attempt {
   claim result.standing == Standing { job, blows: 0, is_done: false }
-  claim result.world.repairman.blows.is_empty()
+  claim result.world.repairman.blows.is_empty() and result.world.repairman.force() is none
+  claim not result.world.can_take_back()
 
   Attempt { world: World.for_job(job), standing: Standing { job } }
 }
